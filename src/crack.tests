@@ -1,0 +1,64 @@
+import ./grid { Column, all_spots, columns }
+import ./laying
+
+const middle = Spot { column: 18, row: 4 }
+
+fn struck_once(take shell: Shell, seed: Int, spot: Spot, force: Size) -> Shell {
+  var rng = random.new(seed)
+  strike(edit shell, edit rng, spot, force)
+  shell
+}
+
+fn cracks(shell: Shell) -> List<Spot> { all_spots.filter(spot => shell.at(spot).is_cracked()) }
+
+test "cracks run farther through thin shell" (seed: Int) {
+  expect cracks(struck_once(Shell.new(_ => 2), seed, middle, 18)).size == 9
+  expect cracks(struck_once(Shell.new(_ => 6), seed, middle, 18)).size == 3
+}
+
+test "a crack is connected, and may wander off its row" {
+  var wanderers = 0
+  for seed in 0..100 {
+    line = cracks(struck_once(Shell.new(_ => 4), seed, middle, 12))
+    expect line.size == 3 and line.all(spot => spot.distance(middle) <= 1)
+    if line.any(spot => spot.row != middle.row) { wanderers += 1 }
+  }
+
+  expect 50 < wanderers < 95
+}
+
+test "a crack prefers thin shell" {
+  shell = Shell.new(spot => if spot.row == 3 { 2 } else { 7 })
+  line =
+    List.filled_by(100, seed => cracks(struck_once(shell, seed, middle, 18))).flat_map(it => it)
+  expect line.count(spot => spot.row == 3) > 20 * line.count(spot => spot.row == 5)
+}
+
+test "a crack stops where it joins another, even across the seam" (seed: Int) {
+  old_crack = Spot { column: 0, row: 5 }
+  shell = struck_once(Shell.new(_ => 2), seed, old_crack, 2)
+  after = struck_once(shell, seed, Spot { column: 35, row: 4 }, 18)
+  expect cracks(after).filter(spot => spot.column < 18) == [old_crack]
+}
+
+test "only a firm peck on a crack opens a hole" {
+  cracked = struck_once(Shell.new(_ => 4), 1, middle, 18)
+  expect cracked.holes().is_empty()
+  expect struck_once(cracked, 1, middle, hole_force - 1) == cracked
+  expect struck_once(cracked, 1, middle, hole_force).holes() == [middle]
+}
+
+fn turned(spot: Spot, turn: Column) -> Spot {
+  Spot { ..spot, column: (spot.column + turn) % columns }
+}
+
+test "it makes no difference where the seam is" (seed: Int, turn: Column, pecks: [(Spot, u8)]) {
+  var rng = random.new(seed), shell = laying.lay(edit rng)
+  var twin = Shell.new(spot => shell.at(turned(spot, turn)).thickness), twin_rng = copy rng
+  for (spot, force) in pecks {
+    strike(edit shell, edit rng, turned(spot, turn), Size(force))
+    strike(edit twin, edit twin_rng, spot, Size(force))
+  }
+
+  expect all_spots.all(spot => twin.at(spot) == shell.at(turned(spot, turn)))
+}

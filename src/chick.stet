@@ -1,0 +1,89 @@
+// The chick's body: its breath, its strength, and the pulse on which its strength returns.
+
+pub const full = 1000
+pub type Level = Int where 0 <= it <= full
+
+// The pulse at each tick of one beat, as a percentage. It swells slowly and drops quickly.
+pub const pulse_wave: [Int] = [
+  20, 20, 20, 22, 25, 28, 32, 36, 41, 47, 53, 60,
+  68, 76, 85, 93, 100, 100, 100, 100, 85, 60, 40, 25,
+]
+
+const crest_start = 16
+
+pub type Phase = Int where 0 <= it < pulse_wave.size
+
+// What each effort costs, and its force when the chick is at full strength on the pulse's crest.
+pub table Effort | strength: Size | breath: Size | max_force: Size {
+  turn           | 10             | 3            | 0
+  peck           | 200            | 60           | 20
+  push           | 450            | 200          | 26
+}
+
+// What a beat gives back, with no breath and with full breath.
+const min_recovery = 40
+const max_recovery = 220
+
+const breath_per_tick = 2
+const doze_ticks = 70
+const dozing_breath_per_tick = 5
+
+pub type Chick {
+  pub readonly breath: Level = full,
+  pub readonly strength: Level = full,
+  pub readonly phase: Phase = 0,
+  ticks_until_awake: Size = 0,
+}
+
+// A gauge can't be fuller than full or emptier than empty.
+fn level(amount: Int) -> Level { amount.clamp(0, full) }
+
+pub fn Chick.new() -> Chick { Chick {} }
+
+pub fn Chick.pulse(self) -> Int { pulse_wave[@phase] }
+
+pub fn Chick.is_dozing(self) -> Bool { @ticks_until_awake > 0 }
+
+pub fn Chick.can(self, effort: Effort) -> Bool { not @is_dozing() and @strength >= effort.strength }
+
+// The force that this effort would have on the crest of the pulse.
+pub fn Chick.peak_force(self, effort: Effort) -> Size { @force_at(effort, 100) }
+
+pub fn Chick.force(self, effort: Effort) -> Size {
+  // However ill-timed a peck is, it does some damage.
+  claim if effort is :peck and @can(effort) { result >= 1 }
+
+  @force_at(effort, @pulse())
+}
+
+fn Chick.force_at(self, effort: Effort, pulse: Int) -> Size {
+  (effort.max_force * @strength * pulse).ceil_div(full * 100)
+}
+
+pub fn Chick.spend(edit self, effort: Effort) {
+  proved require @can(effort)
+
+  @strength -= effort.strength
+  @breath = level(@breath - effort.breath)
+}
+
+// `air` is the breath that holes let in during this tick.
+pub fn Chick.tick(edit self, air: Size) {
+  // Resting never costs strength, and every beat gives some back, even with no air at all.
+  claim @strength >= old @strength
+  claim if @phase == crest_start { @strength > old @strength or @strength == full }
+
+  @phase = (@phase + 1) % pulse_wave.size
+  if @phase == crest_start {
+    @strength = level(@strength + min_recovery + (max_recovery - min_recovery) * @breath / full)
+  }
+
+  if @is_dozing() {
+    @ticks_until_awake -= 1
+    @breath = level(@breath + air + dozing_breath_per_tick)
+  } else if @breath == 0 {
+    @ticks_until_awake = doze_ticks
+  } else {
+    @breath = level(@breath + air - breath_per_tick)
+  }
+}

@@ -16,17 +16,17 @@ pub type Phase = Int where 0 <= it < pulse_wave.size
 // What each effort costs, and its force when the chick is at full strength on the pulse's crest.
 pub table Effort | strength: Size | breath: Size | max_force: Size {
   turn           | 10             | 3            | 0
-  peck           | 200            | 60           | 20
-  push           | 450            | 200          | 26
+  peck           | 200            | 90           | 16
+  push           | 450            | 200          | 24
 }
 
 // What a beat gives back, with no breath and with full breath.
-const min_recovery = 40
+const min_recovery = 30
 const max_recovery = 220
 
-const breath_per_tick = 2
+const breath_per_tick = 4
 const doze_ticks = 70
-const dozing_breath_per_tick = 5
+const dozing_breath_per_tick = 3
 
 pub type Chick {
   pub readonly breath: Level = full,

@@ -4,8 +4,8 @@ fn rested(take chick: Chick, ticks: Int, air: Size = 0) -> Chick {
 }
 
 test "a peck is hardest on the crest, and at full strength" {
-  expect Chick { phase: crest_start }.force(:peck) == 20
-  expect Chick { phase: crest_start, strength: 500 }.force(:peck) == 10
+  expect Chick { phase: crest_start }.force(:peck) == 16
+  expect Chick { phase: crest_start, strength: 500 }.force(:peck) == 8
   expect Chick { phase: 0 }.force(:peck) == 4
 }
 
@@ -13,7 +13,7 @@ test "strength returns as the crest begins, and more of it with more breath" {
   tired = Chick { strength: 100, phase: crest_start - 2 }
   expect rested(tired, 1, air: 9).strength == 100
   expect rested(tired, 2, air: 9).strength == 320
-  expect rested(Chick { ..tired, breath: 102 }, 2).strength == 158
+  expect rested(Chick { ..tired, breath: 104 }, 2).strength == 149
 }
 
 test "an effort needs its strength, and costs breath too" {
@@ -24,11 +24,11 @@ test "an effort needs its strength, and costs breath too" {
 }
 
 test "with no air a chick dozes, and wakes with some breath" {
-  expect not rested(Chick.new(), 500).is_dozing()
-  expect not rested(Chick.new(), 501).can(:peck)
+  expect not rested(Chick.new(), 250).is_dozing()
+  expect not rested(Chick.new(), 251).can(:peck)
 
-  awake = rested(Chick.new(), 501 + doze_ticks)
-  expect awake.can(:peck) and awake.breath == 350
+  awake = rested(Chick.new(), 251 + doze_ticks)
+  expect awake.can(:peck) and awake.breath == 210
 }
 
-test "fresh air keeps a chick awake" { expect rested(Chick.new(), 9999, air: 2).breath == full }
+test "fresh air keeps a chick awake" { expect rested(Chick.new(), 9999, air: 4).breath == full }

@@ -1,0 +1,150 @@
+// One chick's way out of one egg. There are no ports here, so the caller says when time passes.
+import random { Rng }
+import ./chick { Chick, Effort }
+import ./crack
+import ./grid { Spot }
+import ./laying
+import ./ring { Trail, hold_along, is_ring, is_weakest_ring }
+import ./shell { Shell, has_not_healed }
+
+pub const tick_time = 50ms
+
+// A hole lets in this much breath a tick at the beak, and 1 less for every `air_falloff` cells
+// away.
+const max_hole_air = 8
+const air_falloff = 2
+
+pub type Action = left | right | up | down | peck | push
+
+// The clock doesn't run until the chick's first action.
+pub type Stage = waiting | hatching | hatched
+
+// What came of the latest effort.
+pub type News = too_tired(Effort) | pecked(Peck) | cap_held(force: Int, hold: Int)
+
+pub data Peck { pulse: Int, cracked: List<Spot>, opened_hole: Bool }
+
+pub type Game {
+  pub readonly shell: Shell,
+  pub readonly weakest: Trail,
+  pub readonly chick: Chick = Chick.new(),
+  pub readonly beak: Spot = Spot { column: grid.columns / 2, row: grid.rows / 2 },
+  pub readonly stage: Stage = :waiting,
+  pub readonly time: Duration = 0s,
+  pub readonly news: News? = none,
+  pub readonly news_time: Duration = 0s,
+  rng: Rng,
+}
+  claim is_weakest_ring(@shell, @weakest)
+  claim every method { has_not_healed(old @shell, @shell) }
+  // Nothing but a push takes the cap off.
+  claim every method except [act, push] { (@stage == :hatched) == (old @stage == :hatched) }
+  // Once the chick is out, its score and its shell are final.
+  claim every pub method {
+    if old @stage == :hatched {
+      @stage == :hatched and @time == old @time and @shell == old @shell
+    }
+  }
+
+pub fn Game.new(seed: Int) -> Game {
+  var rng = random.new(seed)
+  shell = laying.lay(edit rng)
+  Game { shell, weakest: ring.weakest(shell), rng }
+}
+
+// The breath that reaches the chick in each tick.
+pub fn Game.air(self) -> Size {
+  @shell.holes().sum(hole => max(max_hole_air - @beak.distance(hole) / air_falloff, 0))
+}
+
+pub fn Game.tick(edit self) {
+  claim @time == if old @stage == :hatching { old @time + tick_time } else { old @time }
+
+  match @stage {
+    // The pulse beats, but looking over the egg costs no breath.
+    :waiting => @chick.tick(chick.full)
+    :hatching => {
+      @time += tick_time
+      @chick.tick(@air())
+    }
+    :hatched => {}
+  }
+}
+
+// Whether some ring is cracked all the way round, or has bridges that are weaker than this force.
+spec fn gives_way(shell: Shell, force: Int) -> Bool {
+  any spots: [Spot] {
+    is_ring(spots) and (hold_along(shell, spots) == 0 or hold_along(shell, spots) < force)
+  }
+}
+
+pub fn Game.act(edit self, action: Action) {
+  claim (@stage == :hatched)
+    == (old @stage == :hatched
+      or (action == :push
+        and (old @chick).can(:push)
+        and gives_way(old @shell, (old @chick).force(:push))))
+  claim @time == old @time
+
+  if @stage is :hatched { return }
+  @stage = :hatching
+  match action {
+    :left => @turn(-1)
+    :right => @turn(1)
+    :up => @tilt(-1)
+    :down => @tilt(1)
+    :peck => @peck()
+    :push => @push()
+  }
+}
+
+fn Game.turn(edit self, right: i8) {
+  if @spend(:turn) { @beak.column = grid.wrap(@beak.column + right) }
+}
+
+fn Game.tilt(edit self, down: i8) {
+  if not @chick.is_dozing() and @beak.moved(0, down) is some(spot) { @beak = spot }
+}
+
+fn Game.peck(edit self) {
+  force = @chick.force(:peck)
+  if not @spend(:peck) { return }
+
+  before = @shell
+  var after = copy before
+  crack.strike(edit after, edit @rng, @beak, force)
+  (@shell, @weakest) = (after, ring.weakest(after))
+  @report(:pecked(Peck {
+    pulse: @chick.pulse(),
+    cracked: grid.all_spots.filter(
+      spot => after.at(spot).is_cracked() and not before.at(spot).is_cracked()
+    ),
+    opened_hole: after.at(@beak).has_hole and not before.at(@beak).has_hole,
+  }))
+}
+
+fn Game.push(edit self) {
+  force = @chick.force(:push)
+  if not @spend(:push) { return }
+
+  if @yields_to(force) { @stage = :hatched } else { @report(:cap_held(force, @weakest.hold)) }
+}
+
+pub fn Game.yields_to(self, force: Int) -> Bool {
+  claim result == gives_way(@shell, force)
+
+  @weakest.hold == 0 or @weakest.hold < force
+}
+
+// Returns false, and spends nothing, if the chick can't make the effort.
+fn Game.spend(edit self, effort: Effort) -> Bool {
+  if not @chick.can(effort) {
+    @report(:too_tired(effort))
+    return false
+  }
+
+  @chick.spend(effort)
+  true
+}
+
+fn Game.report(edit self, take news: News) { (@news, @news_time) = (some(news), @time) }

@@ -1,0 +1,104 @@
+import ./players { Habits }
+
+// Returns a game on the pulse's crest, whose shell is 4 thick and cracked along the beak's row, all
+// but the first `bridges` columns.
+fn nearly_cut(bridges: Int) -> Game {
+  var shell = Shell.new(_ => 4)
+  for column in bridges..grid.columns { _ = shell.cut(Spot { column, row: 4 }, 4) }
+  var game = Game { shell, weakest: ring.weakest(shell), rng: random.new(0) }
+  while game.chick.pulse() < 100 { game.tick() }
+  game
+}
+
+fn after(take game: Game, actions: [Action]) -> Game {
+  for action in actions { game.act(action) }
+  game
+}
+
+test "bridges give way only if they're weaker than the push" {
+  expect after(nearly_cut(5), [:push]).stage is :hatched
+
+  held = after(nearly_cut(6), [:push])
+  expect held.stage is :hatching and held.news == :cap_held(24, 24)
+  expect held.chick.strength == 550
+}
+
+test "a ring needs a push, but the feeblest will do" {
+  var game = after(nearly_cut(1), [:peck, :peck])
+  game.beak = Spot { column: 0, row: 4 }
+  game.act(:peck)
+  expect game.weakest.hold == 0 and game.stage is :hatching
+
+  game.act(:push)
+  expect game.news == :too_tired(:push)
+  while not game.chick.can(:push) or game.chick.pulse() > 20 { game.tick() }
+  expect after(game, [:push]).stage is :hatched
+}
+
+test "the chick turns across the seam, and can't tilt off the map" {
+  expect after(Game.new(1), [:right; 18]).beak == Spot { column: 0, row: 4 }
+  expect after(Game.new(1), [:left; 19]).beak == Spot { column: 35, row: 4 }
+  expect after(Game.new(1), [:up; 9]).beak.row == 0
+  expect after(Game.new(1), [:down; 9]).beak.row == 8
+}
+
+test "the clock starts at the first action, and stops at hatching" {
+  var game = nearly_cut(0)
+  for _ in 0..2400 { game.tick() }
+  expect game.time == 0s and game.chick.breath == chick.full
+
+  game.act(:up)
+  for _ in 0..30 { game.tick() }
+  game.act(:push)
+  game.tick()
+  expect game.stage is :hatched and game.time == 1500ms
+}
+
+test "a hole's air fades with distance" {
+  holed = after(nearly_cut(1), [:peck])
+  expect holed.news is some(:pecked(peck)) and peck.opened_hole
+  expect nearly_cut(1).air() == 0 and holed.air() == 8
+  expect after(holed, [:left; 7]).air() == 5 and after(holed, [:left; 18]).air() == 0
+}
+
+test "a dozing chick does nothing" (action: Action) {
+  var game = after(nearly_cut(0), [:up])
+  while not game.chick.is_dozing() { game.tick() }
+  next = after(game, [action])
+  expect next.stage is :hatching and next.beak == game.beak and next.shell == game.shell
+}
+
+test "however badly it has been paced, a chick can hatch" (seed: Int, moves: [(Action, u8)]) {
+  set_time_limit(120s)
+  var game = Game.new(seed)
+  for (action, pause) in moves {
+    game.act(action)
+    for _ in 0..pause { game.tick() }
+  }
+
+  players.play(edit game, Habits {})
+  expect game.stage is :hatched
+}
+
+fn average_time(habits: Habits) -> Duration {
+  var total = 0s
+  for seed in 0..4 {
+    var game = Game.new(seed)
+    players.play(edit game, habits)
+    expect game.stage is :hatched
+    total += game.time
+  }
+
+  total / 4
+}
+
+test "timing, resting, holes and pushing early all pay off" {
+  set_time_limit(120s)
+  skilled = average_time(Habits {})
+  expect 15s < skilled < 30s
+  expect average_time(Habits { min_pulse: 40, max_pulse: 60 }) > skilled + 5s
+  expect average_time(Habits { peck_strength: 0 }) > skilled + 5s
+  expect average_time(Habits { opens_holes: false }) > skilled + 5s
+  expect average_time(Habits { breaks_bridges: false }) > skilled + 5s
+  expect average_time(Habits { min_pulse: 0, peck_strength: 0 }) > skilled * 2
+}

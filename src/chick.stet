@@ -24,7 +24,7 @@ pub table Effort | strength: Size | breath: Size | max_force: Size {
 const min_recovery = 30
 const max_recovery = 220
 
-const breath_per_tick = 4
+pub const breath_per_tick = 4
 const doze_ticks = 70
 const dozing_breath_per_tick = 3
 

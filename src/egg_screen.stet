@@ -1,0 +1,196 @@
+// The screen for a chick that's still inside: the map, its gauges and a line of advice.
+import extra/tui { Frame }
+import ./chick { Chick, pulse_wave }
+import ./game { Game, News }
+import ./grid
+import ./paint { Rgb, cream, ink, muted }
+import ./shell_map
+
+const map_top = 2
+const gauges_left = 21
+const bar_left = gauges_left + 9
+const bar_width = pulse_wave.size
+
+const bridge_style = ink(cream, paint.alarm, bold: true)
+
+const flash_time = 300ms
+const news_time = 1500ms
+const low_breath = 350
+const low_strength = 400
+
+// The hold at which its bar is full, which is about that of a whole shell.
+const full_hold = 96
+
+pub fn draw(edit frame: Frame, game: Game) {
+  frame.put(4, 0, "OUT OF THE EGG", ink(paint.yolk, bold: true))
+  frame.put(64, 0, "Time {paint.stopwatch(game.time)}", ink(cream, bold: true))
+  draw_map(edit frame, game)
+  draw_gauges(edit frame, game)
+  draw_legend(edit frame)
+
+  (line, color) = advice(game)
+  frame.put(gauges_left, 20, line, ink(color))
+  paint.put_keys(edit frame, 4, 23, [
+    ("←→", "turn"),
+    ("↑↓", "aim"),
+    ("Space", "peck"),
+    ("Enter", "push"),
+    ("q", "quit"),
+  ])
+}
+
+fn draw_map(edit frame: Frame, game: Game) {
+  shell_map.draw(edit frame, map_top, game.shell)
+
+  // Until half of the ring is cut, marking its bridges would give the best route away.
+  bridges = game.weakest.spots[1..].filter(spot => not game.shell.at(spot).is_cracked())
+  if bridges.size <= grid.columns / 2 {
+    for spot in bridges {
+      shell_map.mark(edit frame, map_top, spot, "={game.shell.at(spot).uncut}", bridge_style)
+    }
+  }
+
+  if recent_news(game, flash_time) is some(:pecked(peck)) {
+    for spot in peck.cracked {
+      glyph = shell_map.glyph(game.shell, spot)
+      shell_map.mark(edit frame, map_top, spot, glyph, ink(paint.night, paint.yolk, bold: true))
+    }
+  }
+
+  // The beak shows the pulse too, so that the player can keep their eyes on the map.
+  color = pulse_color(game.chick.pulse())
+  shell_map.mark(edit frame, map_top, game.beak, "><", ink(paint.night, color, bold: true))
+  frame.put(shell_map.screen_column(game.beak.column), map_top - 1, "▼▼", ink(color))
+}
+
+fn draw_legend(edit frame: Frame) {
+  frame.put(4, 22, "", ink(muted))
+  shell_map.append_legend(edit frame)
+  frame.append("=3", bridge_style)
+  frame.append(" bridge   ", ink(muted))
+  frame.append("><", ink(paint.night, pulse_color(100), bold: true))
+  frame.append(" beak", ink(muted))
+}
+
+fn pulse_color(pulse: Int) -> Rgb {
+  if pulse == 100 {
+    paint.leaf
+  } else {
+    paint.rgb(150, 90, 230).toward(paint.sky, pulse * pulse / 100)
+  }
+}
+
+fn draw_gauges(edit frame: Frame, game: Game) {
+  body = game.chick
+  draw_pulse(edit frame, 12, body)
+  frame.append("  peck {body.force(:peck)}, {under_beak(game)}", ink(muted))
+
+  draw_bar(edit frame, 14, "Strength", body.strength, chick.full, paint.yolk)
+  frame.append("  {body.strength / 10}%", ink(muted))
+
+  breath_color = if body.breath < low_breath { paint.alarm } else { paint.sky }
+  draw_bar(edit frame, 16, "Breath", body.breath, chick.full, breath_color)
+  frame.append("  {body.breath / 10}%, {air_quality(game.air())}", ink(muted))
+
+  hold_color = if is_ready_to_push(game) { paint.leaf } else { paint.orange }
+  draw_bar(edit frame, 18, "Bridges", game.weakest.hold, full_hold, hold_color)
+  frame.append("  hold {game.weakest.hold}, best push {body.peak_force(:push)}", ink(muted))
+}
+
+fn draw_pulse(edit frame: Frame, row: Int, body: Chick) {
+  frame.put(gauges_left, row, "Pulse", ink(cream))
+  frame.put(bar_left + body.phase, row - 1, "▼", ink(pulse_color(body.pulse())))
+  heights = "▁▂▃▄▅▆▇█".char_list()
+  for phase, pulse in pulse_wave {
+    color = pulse_color(pulse).toward(paint.night, if phase == body.phase { 0 } else { 55 })
+    frame.put(bar_left + phase, row, "{heights[pulse * (heights.size - 1) / 100]}", ink(color))
+  }
+}
+
+fn draw_bar(edit frame: Frame, row: Int, title: Str, amount: Int, full: Int, color: Rgb) {
+  filled = min((amount * bar_width).ceil_div(full), bar_width)
+  frame.put(gauges_left, row, title, ink(cream))
+  frame.put(bar_left, row, "█".repeat(filled), ink(color))
+  frame.append("░".repeat(bar_width - filled), ink(paint.shadow))
+}
+
+fn under_beak(game: Game) -> Text {
+  cell = game.shell.at(game.beak)
+  if cell.has_hole {
+    "on a hole"
+  } else if cell.is_cracked() {
+    "on a crack"
+  } else {
+    "on shell {cell.uncut}"
+  }
+}
+
+fn air_quality(air: Size) -> Str {
+  if air == 0 {
+    "no fresh air"
+  } else if air <= chick.breath_per_tick {
+    "a little air"
+  } else {
+    "fresh air"
+  }
+}
+
+fn is_ready_to_push(game: Game) -> Bool {
+  game.chick.can(:push) and game.yields_to(game.chick.peak_force(:push))
+}
+
+fn recent_news(game: Game, max_age: Duration) -> News? {
+  if game.time - game.news_time < max_age { game.news } else { none }
+}
+
+fn advice(game: Game) -> (Text, Rgb) {
+  if game.stage is :waiting {
+    return ("Cut a ring around the egg. Peck when the beak turns green.", cream)
+  }
+
+  if game.stage is :hatched { return ("The cap is off!", paint.leaf) }
+  if game.chick.is_dozing() {
+    return ("Zzz... out of breath. Air holes keep a chick awake.", paint.alarm)
+  }
+
+  if is_ready_to_push(game) {
+    return ("The cap is loose. Push on the green with Enter!", paint.leaf)
+  }
+
+  news = recent_news(game, news_time)
+  if news is some(:too_tired(effort)) and not game.chick.can(effort) {
+    return ("Too tired to {effort.name}. Strength returns on each beat.", paint.orange)
+  }
+
+  if news is some(:cap_held(force, hold)) {
+    return ("The cap holds: a push of {force} against bridges of {hold}.", paint.orange)
+  }
+
+  if game.chick.breath < low_breath and game.air() <= chick.breath_per_tick {
+    return ("Short of breath! Peck on a crack to open an air hole.", paint.alarm)
+  }
+
+  if game.yields_to(chick.Effort.push.max_force) {
+    return ("Nearly there. Rest for a big push, or cut a bridge.", paint.yolk)
+  }
+
+  if game.chick.strength < low_strength {
+    return ("A tired chick pecks feebly. Rest for a beat or two.", paint.orange)
+  }
+
+  if news is some(:pecked(peck)) { (describe(peck), cream) } else { ("", cream) }
+}
+
+fn describe(peck: game.Peck) -> Text {
+  timing = if peck.pulse == 100 {
+    "On the beat!"
+  } else if peck.pulse >= 75 {
+    "Close."
+  } else {
+    "Off the beat."
+  }
+
+  if peck.opened_hole { return "{timing} Fresh air rushes in." }
+  if peck.cracked.is_empty() { return "{timing} Nothing cracks." }
+  "{timing} The crack runs {peck.cracked.size.with_noun("cell", "cells")}."
+}

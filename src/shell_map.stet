@@ -1,0 +1,108 @@
+// Draws the unrolled shell. A cell is two characters wide, so that it's about square.
+import extra/tui { Frame, Style }
+import ./grid { Spot, columns, rows }
+import ./paint { ink, rgb }
+import ./shell { Cell, Shell, Thickness, max_thickness }
+
+// The screen's column for the map's first one. Beyond each seam is a copy of the far column.
+const left = 4
+
+// Seen from inside, thin shell lets more light through.
+const thin_color = rgb(255, 232, 178)
+const thick_color = rgb(128, 74, 44)
+const crack_color = rgb(46, 26, 24)
+
+// Thicker shell has more speckles, so the map can be read without color.
+const speckles: [Str; max_thickness] = ["  ", "  ", " .", " :", ".:", "::", "##"]
+
+const rising = "\u{2571}"
+const falling = "\u{2572}"
+
+pub fn screen_column(column: grid.Column) -> Int { left + 2 * column }
+
+pub fn draw(edit frame: Frame, top: Int, shell: Shell) {
+  for spot in grid.all_spots {
+    frame.put(screen_column(spot.column), top + spot.row, glyph(shell, spot), style(shell.at(spot)))
+  }
+
+  for row in 0..rows {
+    draw_beyond_seam(edit frame, left - 3, top, shell, Spot { column: columns - 1, row })
+    draw_beyond_seam(edit frame, left + 2 * columns + 1, top, shell, Spot { column: 0, row })
+    for seam in [left - 1, left + 2 * columns] { frame.put(seam, top + row, "┊", ink(paint.muted)) }
+  }
+}
+
+fn draw_beyond_seam(edit frame: Frame, column: Int, top: Int, shell: Shell, spot: Spot) {
+  (color, background) = colors(shell.at(spot))
+  faded = ink(color.toward(paint.night, 45), background.toward(paint.night, 45))
+  frame.put(column, top + spot.row, glyph(shell, spot), faded)
+}
+
+// Draws over one cell of a map that has been drawn already.
+pub fn mark(edit frame: Frame, top: Int, spot: Spot, text: Str, mark_style: Style) {
+  frame.put(screen_column(spot.column), top + spot.row, text, mark_style)
+}
+
+pub fn append_legend(edit frame: Frame) {
+  frame.append("thin ", ink(paint.muted))
+  for thickness in 2..=max_thickness {
+    frame.append(speckles[thickness - 1], style(Cell { thickness, uncut: thickness }))
+  }
+
+  frame.append(" thick   ", ink(paint.muted))
+  frame.append("──", style(Cell { thickness: 1, uncut: 0 }))
+  frame.append(" crack   ", ink(paint.muted))
+  frame.append("()", style(Cell { thickness: 1, uncut: 0, has_hole: true }))
+  frame.append(" air hole   ", ink(paint.muted))
+}
+
+fn style(cell: Cell) -> Style {
+  (color, background) = colors(cell)
+  ink(color, background, bold: cell.is_cracked())
+}
+
+fn colors(cell: Cell) -> (paint.Rgb, paint.Rgb) {
+  if cell.has_hole { return (paint.night, paint.sky) }
+  uncut = Thickness.of(cell.uncut) else return (paint.yolk, crack_color)
+  background = thin_color.toward(thick_color, 100 * (uncut - 1) / (max_thickness - 1))
+  (background.toward(crack_color, if uncut < cell.thickness { 80 } else { 18 }), background)
+}
+
+pub fn glyph(shell: Shell, spot: Spot) -> Text {
+  cell = shell.at(spot)
+  if cell.has_hole { return "()" }
+  if cell.is_cracked() {
+    return "{crack_half(shell, spot, -1)}{crack_half(shell, spot, 1)}"
+  }
+
+  if cell.uncut < cell.thickness { "`," } else { speckles[cell.uncut - 1] }
+}
+
+// Each half of a cracked cell points at the cracks that it joins on that side.
+fn crack_half(shell: Shell, spot: Spot, side: i8) -> Str {
+  is_left = side < 0
+  above = is_crack(shell, spot.moved(side, -1))
+  below = is_crack(shell, spot.moved(side, 1))
+  if is_crack(shell, spot.moved(side, 0)) { return "─" }
+  if above and below {
+    return if is_left { ">" } else { "<" }
+  }
+
+  if above or below {
+    return if above == is_left { falling } else { rising }
+  }
+
+  if is_crack(shell, spot.moved(0, -1)) or is_crack(shell, spot.moved(0, 1)) { return "│" }
+  if is_left { "╶" } else { "╴" }
+}
+
+fn is_crack(shell: Shell, spot: Spot?) -> Bool { spot is some(at) and shell.at(at).is_cracked() }
+
+test "a crack is drawn joined across the seam" {
+  var shell = Shell.new(_ => 4), frame = Frame.new((80, rows))
+  for (column, row) in [(34, 0), (35, 0), (0, 1)] { _ = shell.cut(Spot { column, row }, 4) }
+  draw(edit frame, 0, shell)
+  lines = frame.text().lines().map(line => copy line)
+  expect lines[0].starts_with(" ─{falling}┊ : :") and lines[0].ends_with(" :╶──{falling}┊ :")
+  expect lines[1].starts_with("  :┊{falling}╴ :") and lines[1].ends_with(" : :┊{falling}╴")
+}

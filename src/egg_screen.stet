@@ -4,6 +4,7 @@ import ./chick { Chick, pulse_wave }
 import ./game { Game, News }
 import ./grid
 import ./paint { Rgb, cream, ink, muted }
+import ./portrait
 import ./shell_map
 
 const map_top = 2
@@ -25,6 +26,7 @@ pub fn draw(edit frame: Frame, game: Game) {
   frame.put(4, 0, "OUT OF THE EGG", ink(paint.yolk, bold: true))
   frame.put(64, 0, "Time {paint.stopwatch(game.time)}", ink(cream, bold: true))
   draw_map(edit frame, game)
+  portrait.draw_egg(edit frame, 4, 19, game.shell, game.seed, game.beak)
   draw_gauges(edit frame, game)
   draw_legend(edit frame)
 

@@ -25,6 +25,7 @@ pub type News = too_tired(Effort) | pecked(Peck) | cap_held(force: Int, hold: In
 pub data Peck { pulse: Int, cracked: List<Spot>, opened_hole: Bool }
 
 pub type Game {
+  pub readonly seed: Int,
   pub readonly shell: Shell,
   pub readonly weakest: Trail,
   pub readonly chick: Chick = Chick.new(),
@@ -49,7 +50,7 @@ pub type Game {
 pub fn Game.new(seed: Int) -> Game {
   var rng = random.new(seed)
   shell = laying.lay(edit rng)
-  Game { shell, weakest: ring.weakest(shell), rng }
+  Game { seed, shell, weakest: ring.weakest(shell), rng }
 }
 
 // The breath that reaches the chick in each tick.

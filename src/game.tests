@@ -5,7 +5,7 @@ import ./players { Habits }
 fn nearly_cut(bridges: Int) -> Game {
   var shell = Shell.new(_ => 4)
   for column in bridges..grid.columns { _ = shell.cut(Spot { column, row: 4 }, 4) }
-  var game = Game { shell, weakest: ring.weakest(shell), rng: random.new(0) }
+  var game = Game { seed: 0, shell, weakest: ring.weakest(shell), rng: random.new(0) }
   while game.chick.pulse() < 100 { game.tick() }
   game
 }

@@ -1,0 +1,19 @@
+fn orange_pixels(frame: Frame) -> Int {
+  orange = ink(paint.orange).color
+  frame.runs()
+    .sum(line => line.count(run => run.style.color == orange or run.style.background == orange))
+}
+
+test "the beak shows only through a crack" (beak: Spot, seed: Int) {
+  var shell = Shell.new(_ => 3), frame = Frame.new((width, height / 2))
+  draw_egg(edit frame, 0, frame.rows - 1, shell, seed, beak)
+  expect orange_pixels(frame) == 0
+
+  _ = shell.cut(beak, 3)
+  draw_egg(edit frame, 0, frame.rows - 1, shell, seed, beak)
+  expect orange_pixels(frame) == 1
+}
+
+test "the egg's face goes on across the seam" {
+  expect [-6, -1, 0, 1, 6].map(x => column_at(0, x, 8)) == [29, 35, 0, 1, 7]
+}

@@ -1,6 +1,8 @@
 // Players for tests. They go by what the screen shows, and press one key in every third tick.
 import ./game { Action, Game }
 import ./grid { Spot }
+import ./shelf { Hatchling }
+import ./shell { Shell }
 
 pub data Habits {
   // It pecks only while the pulse is in this range.
@@ -62,5 +64,16 @@ pub fn play(edit game: Game, habits: Habits) {
     if choose(game, habits) is some(action) { game.act(action) }
     if game.stage is :hatched { return }
     for _ in 0..3 { game.tick() }
+  }
+}
+
+// Returns a chick that took this long to get out of an even shell.
+pub fn hatchling(time: Duration) -> Hatchling {
+  Hatchling {
+    seed: 0,
+    time,
+    hatched_at: Moment.epoch(),
+    shell: Shell.new(_ => 4),
+    rim: [4; grid.columns],
   }
 }

@@ -1,4 +1,5 @@
 // An egg's shell, and the damage that has been done to it. Only this module can change a cell.
+import bytes { Bytes }
 import ./grid { Spot, columns, rows }
 
 pub const max_thickness = 7
@@ -14,6 +15,8 @@ pub fn Cell.is_cracked(self) -> Bool { @uncut == 0 }
 
 pub type Shell { cells: [[Cell; rows]; columns] }
   claim every method { has_not_healed(old self, self) }
+
+pub Shell is Bytes
 
 pub spec fn has_not_healed(before: Shell, after: Shell) -> Bool {
   every spot: Spot {

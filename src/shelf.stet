@@ -1,0 +1,88 @@
+// The shells of the chicks that have hatched, and the file that keeps them.
+import bytes { Bytes }
+import io
+import ./game { Game }
+import ./grid { Row, columns }
+import ./shell { Shell }
+
+// `rim` has the row at which the cap came away in each column. `hatched_at` tells two chicks apart
+// if they played the same egg in the same way.
+pub data Hatchling {
+  seed: Int,
+  time: Duration,
+  hatched_at: Moment,
+  shell: Shell,
+  rim: [Row; columns],
+} where time >= 0s
+
+pub fn Hatchling.of(game: Game, now: Moment) -> Hatchling {
+  require game.stage is :hatched
+
+  claim result.time == game.time and result.shell == game.shell
+
+  // Where the ring doubles back, the break follows its lowest part.
+  var rim: [Row; columns] = [0; columns]
+  for spot in game.weakest.spots { rim[spot.column] = max(rim[spot.column], spot.row) }
+  Hatchling { seed: game.seed, time: game.time, hatched_at: now, shell: game.shell, rim }
+}
+
+// The earliest chick is first.
+pub type Shelf { pub readonly hatchlings: List<Hatchling> = [] }
+  claim every method { keeps(old self, self) }
+
+pub Shelf is Bytes { is_saved = true }
+
+spec fn keeps(before: Shelf, after: Shelf) -> Bool {
+  before.hatchlings.size <= after.hatchlings.size
+    and every i, hatchling in before.hatchlings { after.hatchlings[i] == hatchling }
+}
+
+pub fn Shelf.new() -> Shelf { Shelf {} }
+
+// A save that seemed to fail may have worked, so adding a chick again does nothing.
+pub fn Shelf.add(edit self, hatchling: Hatchling) {
+  claim @hatchlings.has(hatchling)
+
+  @hatchlings.push_unique(hatchling)
+}
+
+// Returns the position of the quickest chick. A record has to be beaten, and not just equaled.
+pub fn Shelf.quickest(self) -> Size? { @hatchlings.find_min_by(hatchling => hatchling.time) }
+
+pub data Unreadable {}
+
+pub Unreadable is Shown {
+  fn text(self) -> LogLine { "the file is damaged, or isn't a shelf" }
+}
+
+// `contents` is none if there's no file yet.
+fn decode(contents: [u8]?) -> Shelf {
+  bytes.try_decode<Shelf>(contents else return Shelf.new()) else fail Unreadable {}
+}
+
+pub fn load(path: Path) -> Shelf {
+  contents = io.read(path) catch io.Error { reason: :missing, .. } { return Shelf.new() }
+  decode(contents)
+}
+
+// How long a save waits for another copy of the game to finish its own.
+const turn_wait = 2s
+
+// Adds to what the file holds now, which another copy of the game may have added to.
+pub fn save(path: Path, hatchling: Hatchling) {
+  io.update(path, wait: turn_wait, contents => with_added(contents, hatchling))
+}
+
+fn with_added(contents: [u8]?, hatchling: Hatchling) -> List<u8> {
+  claim if succeeds {
+    bytes.try_decode<Shelf>(result) is some(after)
+      and after.hatchlings.has(hatchling)
+      and if contents is some(saved) {
+        bytes.try_decode<Shelf>(saved) is some(before) and keeps(before, after)
+      }
+  }
+
+  var shelf = decode(contents)
+  shelf.add(hatchling)
+  bytes.encode(shelf)
+}

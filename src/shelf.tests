@@ -1,0 +1,51 @@
+import system { FakeDisk, FakeLog }
+import tasks
+import ./players { Habits, hatchling }
+
+with Fs, Disk, FileInfo, FileControl = FakeDisk.new(), Log = FakeLog.new()
+
+fn saved_times() -> List<Duration> { load("shelf").hatchlings.map(each_one => each_one.time) }
+
+test "a shell breaks along its weakest ring, and is the same when it's read back" {
+  var game = Game.new(3)
+  players.play(edit game, Habits {})
+  hatched = Hatchling.of(game, Moment.epoch())
+  for column, row in hatched.rim { expect game.weakest.spots.has(grid.Spot { column, row }) }
+
+  save("shelf", hatched)
+  expect load("shelf").hatchlings == [hatched]
+}
+
+test "a chick that's saved twice is on the shelf once" {
+  expect saved_times().is_empty()
+  for time in [30s, 20s, 30s] { save("shelf", hatchling(time)) }
+  expect saved_times() == [30s, 20s]
+}
+
+test "the earlier of two equal times keeps the record" {
+  var shelf = Shelf.new()
+  expect shelf.quickest() is none
+  for seed, time in [30s, 20s, 20s] { shelf.add(Hatchling { ..hatchling(time), seed }) }
+  expect shelf.quickest() == 1
+}
+
+test "a file that isn't a shelf is left alone" {
+  Fs.files["shelf"] = copy "shopping list".bytes
+  expect load("shelf") fails Unreadable {}
+  expect save("shelf", hatchling(9s)) fails Unreadable {}
+  expect Fs.files["shelf"] == "shopping list"
+}
+
+test "games that save at the same time all keep their chicks" {
+  run_as_written()
+  _ = tasks.map([10s, 20s, 30s], time => save("shelf", hatchling(time)))
+  expect saved_times().sorted() == [10s, 20s, 30s]
+}
+
+test "a power cut during a save loses no earlier chick" {
+  save("shelf", hatchling(30s))
+  Disk.power_loss_after = each(0..10)
+  save("shelf", hatchling(20s)) catch _ {}
+  Disk.restart(each(0..10))
+  expect saved_times() == [30s] or saved_times() == [30s, 20s]
+}

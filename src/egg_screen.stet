@@ -22,8 +22,9 @@ const low_strength = 400
 // The hold at which its bar is full, which is about that of a whole shell.
 const full_hold = 96
 
-pub fn draw(edit frame: Frame, game: Game) {
+pub fn draw(edit frame: Frame, game: Game, best_time: Duration?) {
   frame.put(4, 0, "OUT OF THE EGG", ink(paint.yolk, bold: true))
+  if best_time is some(best) { frame.put(48, 0, "Best {paint.stopwatch(best)}", ink(muted)) }
   frame.put(64, 0, "Time {paint.stopwatch(game.time)}", ink(cream, bold: true))
   draw_map(edit frame, game)
   portrait.draw_egg(edit frame, 4, 19, game.shell, game.seed, game.beak)
@@ -37,6 +38,7 @@ pub fn draw(edit frame: Frame, game: Game) {
     ("↑↓", "aim"),
     ("Space", "peck"),
     ("Enter", "push"),
+    ("s", "shelf"),
     ("q", "quit"),
   ])
 }
@@ -150,7 +152,6 @@ fn advice(game: Game) -> (Text, Rgb) {
     return ("Cut a ring around the egg. Peck when the beak turns green.", cream)
   }
 
-  if game.stage is :hatched { return ("The cap is off!", paint.leaf) }
   if game.chick.is_dozing() {
     return ("Zzz... out of breath. Air holes keep a chick awake.", paint.alarm)
   }

@@ -6,7 +6,8 @@ import io
 import screen_io { ScreenIo }
 import terminal
 import extra/term_ui as ui
-import ./game { Game }
+import ./app { App }
+import ./shelf { Shelf }
 import ./view
 
 // Peck, turn and push your way out of an egg.
@@ -16,17 +17,14 @@ data Options {
 
 Options is cli.Cli { seed as "--seed N" }
 
-// A random egg's number is short enough to pass on to a friend.
-const random_seeds = 1_000_000
-
 // How long the program has to finish after a signal such as SIGTERM.
 const time_to_stop = 5s
 
 // Takes over the terminal, runs the view until it ends, and then puts the terminal back.
-fn run_on_screen(edit game: Game) -> ui.Ending {
+fn run_on_screen(edit app: App) -> ui.Ending {
   (ending, received) = terminal.full_screen(time_to_stop, screen => with ScreenIo = screen.io() {
     ui.run(
-      edit game,
+      edit app,
       ui.Options { uses_mouse: false },
       (edit draft, edit provider) => with ui.View = edit provider { view.show(edit draft) },
     )
@@ -39,8 +37,8 @@ fn run_on_screen(edit game: Game) -> ui.Ending {
 
 fn main() -> u8 {
   options = cli.read<Options>("out-of-the-egg") catch e { return cli.report(e) }
-  var game = Game.new(options.seed else Random.below(random_seeds))
-  ending = run_on_screen(edit game) catch e {
+  var app = App.new(options.seed else view.random_seed(), Shelf.new())
+  ending = run_on_screen(edit app) catch e {
     return io.report(1, "out-of-the-egg: can't use the terminal: {e}")
   }
 

@@ -77,3 +77,12 @@ pub fn hatchling(time: Duration) -> Hatchling {
     rim: [4; grid.columns],
   }
 }
+
+pub table key_for(action: Action) -> Str {
+  :left  => "h"
+  :right => "l"
+  :up    => "k"
+  :down  => "j"
+  :peck  => " "
+  :push  => "\r"
+}

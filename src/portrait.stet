@@ -3,6 +3,7 @@ import math { tau }
 import extra/tui { Frame }
 import ./grid { Column, Row, Spot, columns }
 import ./paint { Rgb, ink, rgb }
+import ./shelf { Hatchling }
 import ./shell { Shell }
 
 // How many pixels the egg reaches on each side of its middle, from top to bottom.
@@ -10,11 +11,21 @@ const egg_height = 16
 const radii: [Int; egg_height] = [1, 3, 4, 4, 5, 5, 6, 6, 6, 6, 6, 6, 5, 5, 4, 2]
 const middle = 6
 
+const egg_pixels: List<(Int, Int)> = List
+  .filled_by(egg_height, y => {
+    List.filled_by(2 * radii[y] + 1, across => (across - radii[y], y))
+  })
+  .flat_map(line => line)
+
 // The egg's pixel row that shows the map's top row.
 const map_top = 3
 
 // How far the cap can be raised.
 pub const max_lift = 6
+pub type Lift = Int where 0 <= it <= max_lift
+
+// A broken shell is shown from the side where its chick began.
+const front = columns / 2
 
 pub const width = 2 * middle + 1
 const height = egg_height + max_lift
@@ -57,26 +68,99 @@ fn column_at(facing: Column, x: Int, y: Int) -> Column {
 
 fn tint(seed: Int) -> Rgb { tints[seed.floor_mod(tints.size)] }
 
-// The light comes from the upper left.
-fn surface(shell: Shell, seed: Int, column: Column, x: Int, y: Int) -> Rgb {
-  color = if Row.of(y - map_top) is some(row) and shell.at(Spot { column, row }).is_cracked() {
-    crack_color
-  } else {
-    tint(seed)
-  }
+fn surface(shell: Shell, seed: Int, column: Column, y: Int) -> Rgb {
+  is_crack = Row.of(y - map_top) is some(row) and shell.at(Spot { column, row }).is_cracked()
+  if is_crack { crack_color } else { tint(seed) }
+}
 
+// The light comes from the upper left.
+fn shaded(color: Rgb, x: Int, y: Int) -> Rgb {
   color.toward(paint.night, min(((x + 2).pow(2) + (y - 5).pow(2)) / 3, 50))
 }
 
 // Draws the side of the egg where the beak is, so the egg seems to turn with the chick.
 pub fn draw_egg(edit frame: Frame, left: Int, bottom: Int, shell: Shell, seed: Int, beak: Spot) {
   var picture = Picture {}
-  for y, radius in radii {
-    for x in -radius..=radius {
-      picture.set(x, y, surface(shell, seed, column_at(beak.column, x, y), x, y))
-    }
+  for (x, y) in egg_pixels {
+    picture.set(x, y, shaded(surface(shell, seed, column_at(beak.column, x, y), y), x, y))
   }
 
   if shell.at(beak).is_cracked() { picture.set(0, map_top + beak.row, paint.orange) }
   picture.draw(edit frame, left, bottom)
+}
+
+// The chick's head, which sits on the rim. `o` is an eye and `v` is the beak.
+const head: [Str] = [
+  "  #####  ",
+  " ####### ",
+  "##o###o##",
+  "####v####",
+  "####v####",
+  "#########",
+  "#########",
+  " ####### ",
+  " ####### ",
+]
+
+// Draws a shell with its cap raised by `lift` pixels, and perhaps with its chick looking out.
+pub fn draw_broken(
+  edit frame: Frame,
+  left: Int,
+  bottom: Int,
+  hatchling: Hatchling,
+  lift: Lift,
+  has_chick: Bool,
+) {
+  var picture = Picture {}
+  picture.add_inside(hatchling)
+  picture.add_piece(hatchling, :cap, lift)
+  if has_chick and lift > 0 { picture.add_head(map_top + hatchling.rim[front] - lift - 1) }
+  picture.add_piece(hatchling, :cup, 0)
+  picture.draw(edit frame, left, bottom)
+}
+
+// The inside of the far wall shows wherever it's taller than the near one.
+fn Picture.add_inside(edit self, hatchling: Hatchling) {
+  far_side = grid.wrap(front + columns / 2)
+  for (x, y) in egg_pixels {
+    if y >= map_top + hatchling.rim[column_at(far_side, -x, y)] {
+      @set(x, y, tint(hatchling.seed).toward(crack_color, 65))
+    }
+  }
+}
+
+type Piece = cap | cup
+
+fn Picture.add_piece(edit self, hatchling: Hatchling, piece: Piece, lift: Lift) {
+  for (x, y) in egg_pixels {
+    column = column_at(front, x, y)
+    edge = map_top + hatchling.rim[column]
+    if (y < edge) != (piece is :cap) { continue }
+
+    // The ring's own crack has become the cup's edge, so it isn't drawn dark.
+    color = if y == edge {
+      tint(hatchling.seed)
+    } else {
+      surface(hatchling.shell, hatchling.seed, column, y)
+    }
+
+    @set(x, y - lift, shaded(color, x, y))
+  }
+}
+
+fn Picture.add_head(edit self, top: Int) {
+  for down, line in head {
+    for across, mark in line.bytes {
+      color = match mark {
+        '#' => paint.yolk
+        'o' => paint.night
+        'v' => paint.orange
+        else => continue
+      }
+
+      // Whatever would stick out below the egg is hidden.
+      (x, y) = (across - line.size / 2, top + down)
+      if y < egg_height / 2 or (y < egg_height and x.abs() <= radii[y]) { @set(x, y, color) }
+    }
+  }
 }

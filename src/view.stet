@@ -1,12 +1,17 @@
 // Which screen is shown, and what each key does.
 import extra/term_ui as ui
 import extra/tui { Frame, Key }
+import ./app { App }
 import ./egg_screen
-import ./game { Action, Game }
+import ./game { Action }
 import ./paint
+import ./portrait
+import ./shelf_screen
 
 const screen_columns = 80
 const screen_rows = 24
+
+const lift_step_time = 70ms
 
 const action_keys: [(Key, Action)] = [
   (:left, :left),
@@ -24,27 +29,47 @@ const action_keys: [(Key, Action)] = [
 
 // This runs again after every key or timer, so change the state only inside a handler, such as
 // `if ui.is_pressed(…)` or `if ui.every(…)`.
-pub fn show(edit playing: Game) {
+pub fn show(edit app: App) {
   if ui.is_pressed(:char('q')) { ui.quit() }
   ui.with_size((columns, rows) => {
     if columns < screen_columns or rows < screen_rows {
       ui.text(
         "Paused. The egg needs a terminal of {screen_columns} by {screen_rows}, or press q to quit."
       )
+    } else if app.shows_shelf {
+      show_shelf(edit app)
     } else {
-      show_egg(edit playing)
+      show_egg(edit app)
     }
   })
 }
 
-fn show_egg(edit playing: Game) {
+fn show_egg(edit app: App) {
+  centered((edit frame) => egg_screen.draw(edit frame, app.game, app.best_time()))
   for (key, action) in action_keys {
-    if ui.is_pressed(key) { playing.act(action) }
+    if ui.is_pressed(key) { app.act(action, Clock.now()) }
   }
 
-  if ui.every("tick", game.tick_time) { playing.tick() }
-  centered((edit frame) => egg_screen.draw(edit frame, playing))
+  if ui.is_pressed(:char('s')) { app.open_shelf() }
+  if ui.every("tick", game.tick_time) { app.tick() }
 }
+
+// Space and Enter do nothing here, so that one push too many can't skip the hatching.
+fn show_shelf(edit app: App) {
+  centered((edit frame) => shelf_screen.draw(edit frame, app))
+  if ui.is_pressed(:left) or ui.is_pressed(:char('h')) { app.select(app.selected - 1) }
+  if ui.is_pressed(:right) or ui.is_pressed(:char('l')) { app.select(app.selected + 1) }
+  if ui.is_pressed(:char('s')) or ui.is_pressed(:escape) { app.close_shelf() }
+  if ui.is_pressed(:char('n')) { app.start_egg(random_seed()) }
+  if app.selected_hatchling()?.seed is some(seed) and ui.is_pressed(:char('r')) {
+    app.start_egg(seed)
+  }
+
+  if app.lift < portrait.max_lift and ui.every("lift", lift_step_time) { app.raise_cap() }
+}
+
+// A random egg's number is short enough to pass on to a friend.
+pub fn random_seed() -> Int { Random.below(1_000_000) }
 
 fn centered(draw: fn(edit Frame)) {
   ui.canvas((edit frame) => {

@@ -1,12 +1,14 @@
 // A Session runs the view with no terminal.
 import ./grid { Spot }
+import ./players { Habits }
+import ./shelf { Hatchling, Shelf }
 
-type Player { session: ui.Session = ui.Session.new((80, 24)), game: Game = Game.new(1) }
+type Player { session: ui.Session = ui.Session.new((80, 24)), app: App = App.new(1, Shelf.new()) }
 
 // Types the keys, and returns the text on the screen.
 fn Player.press(edit self, keys: Str) -> Text {
   @session.send_keys(keys)
-  @session.render((edit provider) => with ui.View = edit provider { show(edit @game) }).text()
+  @session.render((edit provider) => with ui.View = edit provider { show(edit @app) }).text()
 }
 
 fn Player.wait(edit self, ticks: Int) -> Text {
@@ -21,9 +23,9 @@ fn Player.wait(edit self, ticks: Int) -> Text {
 test "the arrows and hjkl move the beak" {
   var player = Player {}
   _ = player.press("\x1b[C\x1b[C\x1b[D\x1b[A\x1b[A\x1b[B")
-  expect player.game.beak == Spot { column: 19, row: 3 }
+  expect player.app.game.beak == Spot { column: 19, row: 3 }
   _ = player.press("hhljjk")
-  expect player.game.beak == Spot { column: 18, row: 4 }
+  expect player.app.game.beak == Spot { column: 18, row: 4 }
 }
 
 test "the screen says how a peck or a push went" {
@@ -56,4 +58,62 @@ test "a screen of any size can be drawn, and q quits it" (columns: u8, rows: u8)
   var player = Player { session: ui.Session.new((Int(columns), Int(rows))) }
   _ = player.press(" q")
   expect player.session.has_quit()
+}
+
+fn Player.hatch(edit self) -> Text {
+  while not @app.shows_shelf {
+    if players.choose(@app.game, Habits {}) is some(action) { _ = @press(players.key_for(action)) }
+
+    for _ in 0..3 { @app.tick() }
+  }
+
+  @wait(12)
+}
+
+fn player_with(times: [Duration]) -> Player {
+  var shelf = Shelf.new()
+  for seed, time in times { shelf.add(Hatchling { ..players.hatchling(time), seed }) }
+  Player { app: App.new(1, shelf) }
+}
+
+test "a new shell is shown beside the earlier ones, with its time" {
+  var player = player_with([90s, 80s])
+  screen = player.hatch()
+  time = paint.stopwatch(player.app.game.time)
+  expect screen.contains("Hazel hatched in {time}, the best time!")
+  expect screen.contains("Pip 1:30.00    Dot 1:20.00   Hazel {time}*")
+
+  // Keys that were meant for the egg don't leave the shelf, or add the chick again.
+  expect player.press(" \rs") == screen
+  expect player.press("r").contains("Best {time}    Time 0:00.00")
+  expect player.app.game.seed == 1
+}
+
+test "the shelf scrolls, and stops at each end" {
+  var player = player_with([7s, 6s, 5s, 4s, 3s, 2s, 9s])
+  latest = player.press("sll")
+  expect latest.contains("0:07.00 off the record") and not latest.contains("Pip")
+  earliest = player.press("hhhhhhhhh")
+  expect earliest.contains("chick 1 of 7") and not earliest.contains("Mango")
+}
+
+test "the shelf pauses the game, even when it's empty" {
+  var player = Player {}
+  _ = player.press("k")
+  _ = player.wait(20)
+  expect player.press("srhl").contains("No chick has hatched yet.")
+  _ = player.wait(20)
+  expect player.press("s").contains("Time 0:01.00")
+  expect player.press("sn").contains("Time 0:00.00")
+}
+
+test "no keys break a screen or take a shell off the shelf" (choices: List<u8>) {
+  var player = player_with([5s, 6s])
+  _ = player.press("")
+  for choice in choices {
+    events = player.session.active_events()
+    player.session.send_event(events[choice % events.size])
+    _ = player.wait(1)
+    expect player.app.shelf.hatchlings.size == 2
+  }
 }

@@ -1,0 +1,56 @@
+// The state of the interface, and what the player can do to it.
+import ./game { Action, Game }
+import ./portrait { Lift, max_lift }
+import ./shelf { Hatchling, Shelf }
+
+pub type App {
+  pub readonly game: Game,
+  // The state is copied at each event, so the shelf, which grows, is shared.
+  pub readonly shelf: Frozen<Shelf>,
+  // The game is paused while the shelf is shown.
+  pub readonly shows_shelf: Bool = false,
+  pub readonly selected: Size = 0,
+  // How far the selected chick has raised its cap.
+  pub readonly lift: Lift = 0,
+}
+
+pub fn App.new(seed: Int, take shelf: Shelf) -> App {
+  App { game: Game.new(seed), shelf: Frozen.of(shelf) }
+}
+
+pub fn App.start_egg(edit self, seed: Int) {
+  @game = Game.new(seed)
+  @shows_shelf = false
+}
+
+pub fn App.act(edit self, action: Action, now: Moment) {
+  require @game.stage is not :hatched
+
+  @game.act(action)
+  if @game.stage is :hatched {
+    hatchling = Hatchling.of(@game, now)
+    @shelf.edit_value(shelf => shelf.add(hatchling))
+    @open_shelf()
+  }
+}
+
+pub fn App.tick(edit self) { @game.tick() }
+
+pub fn App.raise_cap(edit self) { @lift = min(@lift + 1, max_lift) }
+
+pub fn App.open_shelf(edit self) {
+  @shows_shelf = true
+  @select(@shelf.hatchlings.size - 1)
+}
+
+// There's no egg to go back to once the chick is out.
+pub fn App.close_shelf(edit self) { @shows_shelf = @game.stage is :hatched }
+
+// Does nothing if there's no shell at that position.
+pub fn App.select(edit self, position: Int) {
+  if 0 <= position < @shelf.hatchlings.size { (@selected, @lift) = (position, 0) }
+}
+
+pub fn App.selected_hatchling(self) -> read Hatchling? { @shelf.hatchlings.get(@selected) }
+
+pub fn App.best_time(self) -> Duration? { @shelf.hatchlings[try @shelf.quickest()].time }

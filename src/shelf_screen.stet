@@ -1,0 +1,87 @@
+// The screen that shows the broken shells side by side, and the selected one unrolled.
+import extra/tui { Frame }
+import ./app { App }
+import ./grid { Spot }
+import ./paint { cream, ink, muted }
+import ./portrait
+import ./shelf { Hatchling }
+import ./shell_map
+
+const slots = 5
+const slot_width = 15
+const slots_left = 3
+const plank_row = 12
+const map_top = 14
+
+const wood = paint.rgb(104, 66, 40)
+
+// An empty shell's cap hovers this far above it.
+const resting_lift = 3
+
+const names: [Str] = [
+  "Pip", "Dot", "Hazel", "Bean", "Olive", "Wren", "Mango", "Fig", "Poppy", "Chip", "Maple", "Tuft",
+  "Sunny", "Nib", "Pearl", "Basil", "Honey", "Moss", "Clove", "Ziggy",
+]
+
+fn name(position: Size) -> Str { names[position % names.size] }
+
+pub fn draw(edit frame: Frame, app: App) {
+  frame.put(1, plank_row, " ".repeat(frame.columns - 2), ink(cream, wood))
+  var keys: List<(Str, Str)> = [("n", "new egg")]
+  if app.selected_hatchling() is some(hatchling) {
+    draw_heading(edit frame, app, hatchling)
+    draw_shells(edit frame, app)
+    draw_map(edit frame, hatchling)
+    keys = [("←→", "browse"), ("n", "new egg"), ("r", "retry this egg")]
+  } else {
+    frame.put(27, plank_row - 2, "No chick has hatched yet.", ink(muted))
+  }
+
+  if app.game.stage is not :hatched { keys.push(("s", "back")) }
+  keys.push(("q", "quit"))
+  paint.put_keys(edit frame, 4, 23, keys)
+}
+
+fn draw_heading(edit frame: Frame, app: App, hatchling: Hatchling) {
+  heading = "{name(app.selected)} hatched in {paint.stopwatch(hatchling.time)}"
+  frame.put(4, 0, heading, ink(paint.yolk, bold: true))
+  if app.best_time() is some(best) and best < hatchling.time {
+    frame.append(", {paint.stopwatch(hatchling.time - best)} off the record", ink(cream))
+  } else {
+    frame.append(", the best time!", ink(paint.leaf, bold: true))
+  }
+
+  position = "chick {app.selected + 1} of {app.shelf.hatchlings.size}"
+  frame.put(76 - position.size, 0, position, ink(muted))
+}
+
+fn draw_map(edit frame: Frame, hatchling: Hatchling) {
+  frame.put(4, map_top - 1, "Egg {hatchling.seed}, unrolled. The push snapped each xx.", ink(muted))
+  shell_map.draw(edit frame, map_top, hatchling.shell)
+  for column, row in hatchling.rim {
+    spot = Spot { column, row }
+    if not hatchling.shell.at(spot).is_cracked() {
+      shell_map.mark(edit frame, map_top, spot, "xx", ink(cream, paint.alarm))
+    }
+  }
+}
+
+fn draw_shells(edit frame: Frame, app: App) {
+  hatchlings = app.shelf.hatchlings
+  first = max(min(app.selected - slots / 2, hatchlings.size - slots), 0)
+  quickest = app.shelf.quickest()
+  for slot, hatchling in hatchlings[first..].first_items(slots) {
+    position = first + slot
+    left = slots_left + slot * slot_width
+    is_selected = position == app.selected
+    lift = if is_selected { app.lift } else { resting_lift }
+    portrait.draw_broken(edit frame, left, plank_row - 1, hatchling, lift, is_selected)
+
+    label = "{name(position)} {paint.stopwatch(hatchling.time)}{if quickest == position { "*" } else { "" }}"
+    style = if is_selected { ink(paint.night, paint.yolk, bold: true) } else { ink(cream, wood) }
+    frame.put(left + (portrait.width - label.size) / 2, plank_row, label, style)
+  }
+
+  if first > 0 { frame.put(1, plank_row, "<", ink(cream, wood)) }
+  if first + slots < hatchlings.size { frame.put(78, plank_row, ">", ink(cream, wood)) }
+}

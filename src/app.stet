@@ -12,6 +12,9 @@ pub type App {
   pub readonly selected: Size = 0,
   // How far the selected chick has raised its cap.
   pub readonly lift: Lift = 0,
+  // The chicks that are on the shelf but not yet in its file, and why the last save failed.
+  pub readonly unsaved: List<Hatchling> = [],
+  pub save_problem: Text? = none,
 }
 
 pub fn App.new(seed: Int, take shelf: Shelf) -> App {
@@ -30,8 +33,16 @@ pub fn App.act(edit self, action: Action, now: Moment) {
   if @game.stage is :hatched {
     hatchling = Hatchling.of(@game, now)
     @shelf.edit_value(shelf => shelf.add(hatchling))
+    @unsaved.push(hatchling)
     @open_shelf()
   }
+}
+
+pub fn App.mark_first_saved(edit self) {
+  require not @unsaved.is_empty()
+
+  @unsaved.remove(0)
+  @save_problem = none
 }
 
 pub fn App.tick(edit self) { @game.tick() }

@@ -1,33 +1,58 @@
-// out-of-the-egg [--seed N]
+// out-of-the-egg [--seed N] [--shelf FILE]
 //
-// Runs the game on the terminal until the player quits.
+// Runs the game on the terminal until the player quits, and saves each shell as its chick hatches.
 import cli
 import io
 import screen_io { ScreenIo }
+import settings
 import terminal
 import extra/term_ui as ui
 import ./app { App }
-import ./shelf { Shelf }
+import ./shelf
 import ./view
 
 // Peck, turn and push your way out of an egg.
 data Options {
-  seed: Int?,  // play the egg with this number
+  seed: Int?,        // start with the egg that has this number
+  shelf: cli.File?,  // keep the shells in FILE, and not in your data folder
 }
 
-Options is cli.Cli { seed as "--seed N" }
+Options is cli.Cli { seed as "--seed N", shelf as "--shelf FILE" }
 
 // How long the program has to finish after a signal such as SIGTERM.
 const time_to_stop = 5s
 
+fn shelf_path(options: Options) -> Path {
+  if options.shelf is some(file) { return file.path() }
+  folder = settings.path("XDG_DATA_HOME/out-of-the-egg")
+    else settings.path("HOME/.local/share/out-of-the-egg")
+    else fail settings.invalid("HOME", "it isn't set, so pass --shelf FILE")
+  io.make_folders(folder)
+  "{folder}/shelf"
+}
+
+fn save_new_shells(path: Path, edit app: App) {
+  while app.unsaved.first() is some(hatchling) {
+    shelf.save(path, hatchling)
+    app.mark_first_saved()
+  }
+}
+
+// Play goes on after a failure. The save is tried again at the next hatching, and at the end.
+fn autosave(path: Path, edit app: App) {
+  if not app.unsaved.is_empty() and ui.after("save {app.shelf.hatchlings.size}", 1ms) {
+    save_new_shells(path, edit app) catch e { app.save_problem = "{e}" }
+  }
+}
+
 // Takes over the terminal, runs the view until it ends, and then puts the terminal back.
-fn run_on_screen(edit app: App) -> ui.Ending {
+fn run_on_screen(path: Path, edit app: App) -> ui.Ending {
+  options = ui.Options { uses_mouse: false }
   (ending, received) = terminal.full_screen(time_to_stop, screen => with ScreenIo = screen.io() {
-    ui.run(
-      edit app,
-      ui.Options { uses_mouse: false },
-      (edit draft, edit provider) => with ui.View = edit provider { view.show(edit draft) },
-    )
+    ui.run(edit app, options, (edit draft, edit provider) => with ui.View = edit provider {
+      view.show(edit draft)
+      autosave(path, edit draft)
+    })
   })
 
   // If a signal stopped the program, it exits by that signal once main has returned.
@@ -37,9 +62,21 @@ fn run_on_screen(edit app: App) -> ui.Ending {
 
 fn main() -> u8 {
   options = cli.read<Options>("out-of-the-egg") catch e { return cli.report(e) }
-  var app = App.new(options.seed else view.random_seed(), Shelf.new())
-  ending = run_on_screen(edit app) catch e {
+  path = shelf_path(options) catch e {
+    return io.report(1, "out-of-the-egg: there's nowhere to keep the shelf: {e}")
+  }
+
+  earlier = shelf.load(path) catch e {
+    return io.report(1, "out-of-the-egg: can't read the shelf: {e}")
+  }
+
+  var app = App.new(options.seed else view.random_seed(), earlier)
+  ending = run_on_screen(path, edit app) catch e {
     return io.report(1, "out-of-the-egg: can't use the terminal: {e}")
+  }
+
+  save_new_shells(path, edit app) catch e {
+    return io.report(1, "out-of-the-egg: can't save the newest shells: {e}")
   }
 
   match ending {

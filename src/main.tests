@@ -1,9 +1,13 @@
 // These tests run the real main on a fake terminal. Time is simulated, so waiting takes no time.
 import sockets { FakeSignals }
-import system { FakeEnv, FakeLog, FakeStdin, FakeStdout }
+import system { FakeDisk, FakeEnv, FakeLog, FakeStdin, FakeStdout }
 import unix { FakeTerminal }
+import extra/tui
+import ./game { Game }
+import ./players { Habits }
 
-with Env = FakeEnv.new(),
+with Env = FakeEnv { vars: Map(), arguments: ["--seed", "1", "--shelf", "shelf"] },
+  Fs, Disk, FileInfo, FileControl = FakeDisk.new(),
   Log = FakeLog.new(),
   Signals = FakeSignals.new(),
   Stdin = FakeStdin { input: [], stays_open: true },
@@ -35,4 +39,77 @@ test "the terminal is put back after SIGTERM" {
 test "it says so if there's no terminal" {
   Terminal.attached = false
   expect main() == 1 and Log.lines.any(line => line.contains("can't use the terminal"))
+}
+
+// Types the keys that hatch egg 1, each in the middle of a tick, and returns the score.
+fn type_a_hatching() -> Duration {
+  var model = Game.new(1), now = game.tick_time / 2
+  while model.stage is not :hatched {
+    if players.choose(model, Habits {}) is some(action) {
+      Stdin.after(now, players.key_for(action))
+      model.act(action)
+    }
+
+    for _ in 0..3 { model.tick() }
+    now += game.tick_time * 3
+  }
+
+  model.time
+}
+
+// Only what changes is sent to the terminal, so this replays the output up to the switch back to
+// the shell's screen.
+fn last_screen() -> Text {
+  var pane = tui.Pane.new(80, 24, 0)
+  _ = pane.push(Stdout.out.cut_bytes("\x1b[?1049l").0)
+  pane.frame(0).text()
+}
+
+fn saved_times(path: Path = "shelf") -> List<Duration> {
+  shelf.load(path).hatchlings.map(hatchling => hatchling.time)
+}
+
+test "a chick is saved after the earlier ones, with the time that it took" {
+  run_as_written()
+  shelf.save("shelf", players.hatchling(90s))
+  time = type_a_hatching()
+  Stdin.after(1m, "q")
+  expect main() == 0 and saved_times() == [90s, time]
+  expect last_screen().contains("Dot hatched in")
+}
+
+test "the shelf is kept under the home folder unless a file is named" {
+  run_as_written()
+  Env.arguments = ["--seed", "1"]
+  expect main() == 1 and Log.lines.any(line => line.contains("pass --shelf FILE"))
+
+  Env.vars["HOME"] = "/home/ann"
+  time = type_a_hatching()
+  Signals.after(1m, :term)
+  _ = main()
+  expect saved_times("/home/ann/.local/share/out-of-the-egg/shelf") == [time]
+}
+
+test "a save that fails is shown, and tried again at the end" {
+  run_as_written()
+  Fs.failing_changes = [0]
+  time = type_a_hatching()
+  Stdin.after(1m, "q")
+  expect main() == 0 and saved_times() == [time]
+  expect last_screen().contains("Not saved yet")
+}
+
+test "a shell that can't be saved at all is reported" {
+  run_as_written()
+  Fs.free_bytes = 0
+  _ = type_a_hatching()
+  Stdin.after(1m, "q")
+  expect main() == 1 and Log.lines.any(line => line.contains("can't save the newest shells"))
+}
+
+test "the game doesn't start on a file that isn't a shelf" {
+  run_as_written()
+  Fs.files["shelf"] = copy "shopping list".bytes
+  expect main() == 1 and Fs.files["shelf"] == "shopping list"
+  expect Log.lines.any(line => line.contains("can't read the shelf"))
 }

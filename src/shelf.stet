@@ -52,7 +52,7 @@ pub fn Shelf.quickest(self) -> Size? { @hatchlings.find_min_by(hatchling => hatc
 pub data Unreadable {}
 
 pub Unreadable is Shown {
-  fn text(self) -> LogLine { "the file is damaged, or isn't a shelf" }
+  fn text(self) -> LogLine { "its file is damaged, or holds something else" }
 }
 
 // `contents` is none if there's no file yet.

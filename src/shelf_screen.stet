@@ -37,6 +37,10 @@ pub fn draw(edit frame: Frame, app: App) {
     frame.put(27, plank_row - 2, "No chick has hatched yet.", ink(muted))
   }
 
+  if app.save_problem is some(problem) {
+    frame.put(4, map_top - 1, "Not saved yet: {problem}".pad_end(frame.columns), ink(paint.alarm))
+  }
+
   if app.game.stage is not :hatched { keys.push(("s", "back")) }
   keys.push(("q", "quit"))
   paint.put_keys(edit frame, 4, 23, keys)

@@ -22,16 +22,18 @@ fn main() {
     output: :terminal,
     rows: 24,
     columns: 80,
+    settings: [exec.EnvVar { name: "XDG_DATA_HOME", value: "data" }],  // not the user's own shelf
     input_permit: exec.any_input(),
   }
 
-  // To pass arguments, write "{program} ARG" in place of `program`.
   :started(child) = exec.start(program, options) else panic("it didn't start")
   terminal = Exec.stream(child, :input) else panic("it has no terminal")
   var screen = tui.Pane.new(80, 24, 0)
   wait_for(terminal, edit screen, "Time 0:00.00")
   terminal.add(" ".bytes)
   wait_for(terminal, edit screen, "Time 0:01")
+  terminal.add("s".bytes)
+  wait_for(terminal, edit screen, "No chick has hatched yet.")
   terminal.add("q".bytes)
 
   // Read to the end, since it can't end while the terminal's buffer is full.

@@ -64,7 +64,8 @@ fn draw_map(edit frame: Frame, game: Game) {
   // The beak shows the pulse too, so that the player can keep their eyes on the map.
   color = pulse_color(game.chick.pulse())
   shell_map.mark(edit frame, map_top, game.beak, "><", ink(paint.night, color, bold: true))
-  frame.put(shell_map.screen_column(game.beak.column), map_top - 1, "▼▼", ink(color))
+  pointer = if game.chick.pulse() == 100 { "▼▼" } else { "▽▽" }
+  frame.put(shell_map.screen_column(game.beak.column), map_top - 1, pointer, ink(color))
 }
 
 fn draw_legend(edit frame: Frame) {

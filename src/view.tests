@@ -37,6 +37,13 @@ test "the screen says how a peck or a push went" {
   expect player.press("p").contains("Too tired to push")
 }
 
+test "the pointer above the beak fills in on the crest, for players who can't see its color" {
+  var player = Player {}
+  expect player.wait(15).contains("▽▽")
+  expect player.wait(1).contains("▼▼")
+  expect player.wait(4).contains("▽▽")
+}
+
 test "the screen warns of stale air before the chick dozes" {
   var player = Player {}
   _ = player.press("k")

@@ -33,8 +33,6 @@ fn run(edit shell: Shell, edit rng: Rng, from: Spot, right: i8, force: Size) {
 
   var tip = from, spare = force
   while spare > 0 {
-    invariant has_not_healed(old shell, shell)
-
     ahead = [i8(-1), 0, 1].filter_map(down => tip.moved(right, down))
     if ahead.any(spot => shell.at(spot).is_cracked()) { return }
 

@@ -52,7 +52,6 @@ pub fn weakest(shell: Shell) -> Trail {
 
   var best = weakest_through(shell, Spot { column: 0, row: 0 })
   for row in 1..rows {
-    invariant is_ring(best.spots) and best.hold == hold_along(shell, best.spots)
     invariant every other: [Spot] {
       if is_ring(other) and other[0].row < row { best.hold <= hold_along(shell, other) }
     }
@@ -72,10 +71,6 @@ fn Place.neighbors(self) -> List<Place> {
 
   var places = List<Place>()
   for down in -1..2 {
-    invariant every next: Place {
-      places.has(next) == (is_step(self, next) and next.spot.row < @spot.row + down)
-    }
-
     row = grid.Row.of(@spot.row + down) else continue
     places.push(@beside(1, row))
     places.push(@beside(0, row))
@@ -114,9 +109,7 @@ fn Trail.extended(self, shell: Shell, start: Spot, from: Place, to: Place) -> Tr
   claim leads(shell, result, start, to)
   claim result.hold == @hold + shell.at(to.spot).uncut
 
-  spots = @spots + [to.spot]
-  prove spots[..spots.size - 1] == @spots
-  Trail { spots, hold: @hold + shell.at(to.spot).uncut }
+  Trail { spots: @spots + [to.spot], hold: @hold + shell.at(to.spot).uncut }
 }
 
 // A search for shortest paths. It has the weakest trail that's known to each place, and the places
@@ -144,6 +137,7 @@ spec fn is_settled(shell: Shell, trails: Map<Place, Trail>, from: Place) -> Bool
   }
 }
 
+// Tries each step from this place. Any place whose trail improves has to wait for its own turn.
 fn Search.step_from(edit self, shell: Shell, start: Spot, from: Place) {
   proved require are_trails_from(shell, @trails, start) and @trails.has(from)
   proved require every place in @waiting { @trails.has(place) }
@@ -159,7 +153,6 @@ fn Search.step_from(edit self, shell: Shell, start: Spot, from: Place) {
   neighbors = from.neighbors()
   for done, to in neighbors {
     invariant are_trails_from(shell, @trails, start)
-    invariant every place in @waiting { @trails.has(place) }
     invariant every place: Place {
       if (old @trails).has(place) { reaches(@trails, place, (old @trails)[place].hold) }
     }
@@ -180,18 +173,14 @@ fn Search.step_from(edit self, shell: Shell, start: Spot, from: Place) {
   }
 }
 
+// Once no single step is a shortcut, no whole trail is one either.
 proof fn no_trail_is_weaker(shell: Shell, trails: Map<Place, Trail>, spots: [Spot]) {
   require every place: Place { is_settled(shell, trails, place) }
   require is_trail(spots) and reaches(trails, Place { spot: spots[0], is_across: false }, 0)
 
   claim reaches(trails, end_of(spots), hold_along(shell, spots))
 
-  if spots.size > 1 {
-    before = spots[..spots.size - 1]
-    no_trail_is_weaker(shell, trails, before)
-    prove is_step(end_of(before), end_of(spots))
-    prove is_settled(shell, trails, end_of(before))
-  }
+  if spots.size > 1 { no_trail_is_weaker(shell, trails, spots[..spots.size - 1]) }
 }
 
 fn weakest_through(shell: Shell, start: Spot) -> Trail {

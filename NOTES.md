@@ -13,3 +13,18 @@
 5. However badly I pace the chick, it can still hatch.
 6. My score is the time that I took, and it doesn't change once the chick is out.
 7. An earlier chick's shell is never lost from the shelf.
+
+## Other rules
+- Cracks are connected if their cells share an edge or a corner.
+- The bridges are the uncut cells of the weakest ring, and they hold with the sum of the thickness that's left in them. A push that only equals that fails.
+- A push that fails costs strength and breath, and doesn't damage the shell.
+- An effort that the chick hasn't the strength for does nothing and costs nothing. Turning is a small effort, and aiming is free.
+- A peck's spare force is split between the two directions. A crack that meets another stops, and its share is lost.
+- Every egg has the same amount of thin and thick shell, though some have easier routes than others.
+- Bridges are marked only once 18 or fewer are left, so that the marks don't give away the best route.
+- Time is counted in ticks of 50 ms, from the first move. It stops on the shelf, while the terminal is too small and while the program is suspended. If the terminal can't keep up, the clock slows with the game.
+- Of two equal times, the earlier chick has the star.
+- Quitting, or starting another egg, abandons an unfinished one without asking.
+- A failed save is shown, and tried again at the next hatching and on quitting. If it still fails, the program exits with 1.
+- The game won't start on a shelf file that it can't read, and never overwrites one.
+- Chicks that another running copy has saved appear at the next start. Names go by place on the shelf, so those chicks can shift them.

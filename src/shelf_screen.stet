@@ -81,7 +81,8 @@ fn draw_shells(edit frame: Frame, app: App) {
     lift = if is_selected { app.lift } else { resting_lift }
     portrait.draw_broken(edit frame, left, plank_row - 1, hatchling, lift, is_selected)
 
-    label = "{name(position)} {paint.stopwatch(hatchling.time)}{if quickest == position { "*" } else { "" }}"
+    star = if quickest == position { "*" } else { "" }
+    label = "{name(position)} {paint.stopwatch(hatchling.time)}{star}"
     style = if is_selected { ink(paint.night, paint.yolk, bold: true) } else { ink(cream, wood) }
     frame.put(left + (portrait.width - label.size) / 2, plank_row, label, style)
   }

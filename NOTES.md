@@ -22,7 +22,7 @@
 - A peck's spare force is split between the two directions. A crack that meets another stops, and its share is lost.
 - Every egg has the same amount of thin and thick shell, though some have easier routes than others.
 - Bridges are marked only once 18 or fewer are left, so that the marks don't give away the best route.
-- Time is counted in ticks of 50 ms, from the first move. It stops on the shelf, while the terminal is too small and while the program is suspended. If the terminal can't keep up, the clock slows with the game.
+- Time is counted in ticks of 50 ms, from the first move. It stops on the shelf, while the terminal is too small and while the program is suspended. The part of a tick that was played before a pause counts after it. If the terminal can't keep up, the clock slows with the game.
 - Of two equal times, the earlier chick has the star.
 - Quitting, or starting another egg, abandons an unfinished one without asking.
 - A failed save is shown, and tried again at the next hatching and on quitting. If it still fails, the program exits with 1.

@@ -2,9 +2,11 @@
 import ./game { Action, Game }
 import ./portrait { Lift, max_lift }
 import ./shelf { Hatchling, Shelf }
+import ./ticker { Ticker }
 
 pub type App {
   pub readonly game: Game,
+  pub readonly ticker: Ticker = Ticker.new(),
   // The state is copied at each event, so the shelf, which grows, is shared.
   pub readonly shelf: Frozen<Shelf>,
   // The game is paused while the shelf is shown.
@@ -22,7 +24,7 @@ pub fn App.new(seed: Int, take shelf: Shelf) -> App {
 }
 
 pub fn App.start_egg(edit self, seed: Int) {
-  @game = Game.new(seed)
+  (@game, @ticker) = (Game.new(seed), Ticker.new())
   @shows_shelf = false
 }
 
@@ -45,7 +47,21 @@ pub fn App.mark_first_saved(edit self) {
   @save_problem = none
 }
 
-pub fn App.tick(edit self) { @game.tick() }
+// The score, and the part of a tick that's still to be added to it.
+spec fn App.time_played(self) -> Duration { @game.time + @ticker.into_tick }
+
+// Counts the time up to `now`. `is_playing` says whether the time after that will count.
+pub fn App.keep_time(edit self, now: Duration, is_playing: Bool) {
+  claim @ticker.read_at == now and @ticker.is_running == is_playing
+
+  // A pause adds nothing, and no time between pauses is lost, however short it is.
+  claim if not old @ticker.is_running { @time_played() == (old self).time_played() }
+  claim if old @ticker.is_running and @game.stage == :hatching and (old @ticker).keeps_up(now) {
+    @time_played() == (old self).time_played() + (now - old @ticker.read_at)
+  }
+
+  if @ticker.advance(now, is_playing) { @game.tick() }
+}
 
 pub fn App.raise_cap(edit self) { @lift = min(@lift + 1, max_lift) }
 

@@ -65,6 +65,30 @@ fn last_screen() -> Text {
   pane.frame(0).text()
 }
 
+test "opening the shelf every 20 ms doesn't stop the clock between times" {
+  run_as_written()
+  Stdin.after(5ms, "k")
+  for count in 1..=200 { Stdin.after(5ms + 20ms * count, "s") }
+
+  // The last of those keys closes the shelf, at just after 4 seconds.
+  Stdin.after(5025ms, "q")
+  expect main() == 0
+  expect last_screen().contains("Time 0:03.00")
+}
+
+test "the clock starts again, with no key, once the terminal is large enough" {
+  run_as_written()
+  Stdin.after(5ms, "k")
+  for (time, columns) in [(1030ms, 79), (5s, 80)] {
+    Terminal.after(time, columns, 24)
+    Signals.after(time, :winch)
+  }
+
+  Stdin.after(6030ms, "q")
+  expect main() == 0
+  expect last_screen().contains("Time 0:02.05")
+}
+
 fn saved_times(path: Path = "shelf") -> List<Duration> {
   shelf.load(path).hatchlings.map(hatchling => hatchling.time)
 }

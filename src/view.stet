@@ -32,7 +32,9 @@ const action_keys: [(Key, Action)] = [
 pub fn show(edit app: App) {
   if ui.is_pressed(:char('q')) { ui.quit() }
   ui.with_size((columns, rows) => {
-    if columns < screen_columns or rows < screen_rows {
+    fits = columns >= screen_columns and rows >= screen_rows
+    keep_time(edit app, fits and not app.shows_shelf)
+    if not fits {
       ui.text(
         "Paused. The egg needs a terminal of {screen_columns} by {screen_rows}, or press q to quit."
       )
@@ -44,6 +46,16 @@ pub fn show(edit app: App) {
   })
 }
 
+// This needs no handler, since a second reading at the same time changes nothing. The timer only
+// wakes the view. `ui.every` can't count the ticks, as it starts its period again after each pause.
+fn keep_time(edit app: App, is_playing: Bool) {
+  now = ui.elapsed()
+  app.keep_time(now, is_playing)
+  if is_playing {
+    _ = ui.after("tick {now.micros()}", app.ticker.time_to_tick())
+  }
+}
+
 fn show_egg(edit app: App) {
   centered((edit frame) => egg_screen.draw(edit frame, app.game, app.best_time()))
   for (key, action) in action_keys {
@@ -51,7 +63,6 @@ fn show_egg(edit app: App) {
   }
 
   if ui.is_pressed(:char('s')) { app.open_shelf() }
-  if ui.every("tick", game.tick_time) { app.tick() }
 }
 
 // Space and Enter do nothing here, so that one push too many can't skip the hatching.

@@ -61,6 +61,62 @@ test "the clock stops while the terminal is too small" {
   expect player.wait(20).contains("Time 0:02.00")
 }
 
+fn Player.let_pass(edit self, time: Duration) {
+  @session.advance(time)
+  _ = @press("")
+}
+
+test "the time between two pauses counts, however short it is" {
+  var player = Player {}
+  _ = player.press("k")
+  for _ in 0..100 {
+    player.let_pass(20ms)
+    _ = player.press("s")
+    player.let_pass(20ms)
+    _ = player.press("s")
+  }
+
+  expect player.press("").contains("Time 0:02.00")
+}
+
+type Interruption = key | shelf | small_terminal
+type Spell = Duration where 0s <= it <= 50ms
+type Spells = List<(Spell, Interruption)> where it.size <= 12
+
+test "the clock shows the time in the egg, to the last whole tick" (spells: Spells) {
+  set_time_limit(120s)
+  var player = Player {}, in_egg = 0s
+  _ = player.press("k")
+  for (spell, interruption) in spells {
+    player.session.advance(spell)
+    in_egg += spell
+    match interruption {
+      :key => _ = player.press("j")
+      :shelf => {
+        _ = player.press("s")
+        player.session.advance(1234ms)
+        _ = player.press("s")
+      }
+      :small_terminal => {
+        player.session.resize((80, 23))
+        _ = player.press("")
+        player.session.resize((80, 24))
+        player.let_pass(1234ms)
+      }
+    }
+
+    expect player.app.game.time == in_egg.round_down(50ms)
+  }
+}
+
+test "after a stall, the game goes on from where it was" {
+  var player = Player {}
+  _ = player.press("k")
+  player.let_pass(10s)
+  expect player.app.game.time == 50ms and player.app.game.chick.phase == 1
+  expect player.wait(19).contains("Time 0:01.00")
+}
+
 test "a screen of any size can be drawn, and q quits it" (columns: u8, rows: u8) {
   var player = Player { session: ui.Session.new((Int(columns), Int(rows))) }
   _ = player.press(" q")
@@ -71,7 +127,7 @@ fn Player.hatch(edit self) -> Text {
   while not @app.shows_shelf {
     if players.choose(@app.game, Habits {}) is some(action) { _ = @press(players.key_for(action)) }
 
-    for _ in 0..3 { @app.tick() }
+    _ = @wait(3)
   }
 
   @wait(12)

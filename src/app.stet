@@ -1,7 +1,7 @@
 // The state of the interface, and what the player can do to it.
 import ./game { Action, Game }
 import ./portrait { Lift, max_lift }
-import ./shelf { Hatchling, Shelf }
+import ./shelf { Hatchling, Shelf, keeps }
 import ./ticker { Ticker }
 
 pub type App {
@@ -18,8 +18,12 @@ pub type App {
   pub readonly unsaved: List<Hatchling> = [],
   pub save_problem: Text? = none,
 }
+  claim every method { keeps(old @shelf, @shelf) }
+  claim every method except [act, mark_first_saved] { @unsaved == old @unsaved }
 
 pub fn App.new(seed: Int, take shelf: Shelf) -> App {
+  claim result.game.seed == seed and result.shelf.hatchlings == (old shelf).hatchlings
+
   App { game: Game.new(seed), shelf: Frozen.of(shelf) }
 }
 
@@ -30,6 +34,16 @@ pub fn App.start_egg(edit self, seed: Int) {
 
 pub fn App.act(edit self, action: Action, now: Moment) {
   require @game.stage is not :hatched
+
+  // A new chick goes on the shelf, and waits to be saved behind any that are still waiting.
+  claim if @game.stage is :hatched {
+    @unsaved.last() is some(newest)
+      and newest.is_from(@game)
+      and @shelf.hatchlings.has(newest)
+      and @unsaved == old @unsaved + [newest]
+  } else {
+    @unsaved == old @unsaved
+  }
 
   @game.act(action)
   if @game.stage is :hatched {
@@ -42,6 +56,8 @@ pub fn App.act(edit self, action: Action, now: Moment) {
 
 pub fn App.mark_first_saved(edit self) {
   require not @unsaved.is_empty()
+
+  claim @unsaved == (old @unsaved)[1..]
 
   @unsaved.remove(0)
   @save_problem = none

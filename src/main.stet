@@ -22,6 +22,13 @@ Options is cli.Cli { seed as "--seed N", shelf as "--shelf FILE" }
 // How long the program has to finish after a signal such as SIGTERM.
 const time_to_stop = 5s
 
+// A chick waits to be saved until a save of that very chick has succeeded.
+claim before App.mark_first_saved(app) {
+  any shelf.save(_, saved) returned _ { app.unsaved.first() == saved }
+}
+
+claim never uses files except [files.read, io.make_folders, shelf.save]
+
 fn shelf_path(options: Options) -> Path {
   if options.shelf is some(file) { return file.path() }
   folder = settings.path("XDG_DATA_HOME/out-of-the-egg")
@@ -32,6 +39,8 @@ fn shelf_path(options: Options) -> Path {
 }
 
 fn save_new_shells(path: Path, edit app: App) {
+  claim if succeeds { app.unsaved.is_empty() }
+
   while app.unsaved.first() is some(hatchling) {
     shelf.save(path, hatchling)
     app.mark_first_saved()
@@ -60,7 +69,16 @@ fn run_on_screen(path: Path, edit app: App) -> ui.Ending {
   ending
 }
 
+table exit_code_for(ending: ui.Ending) -> u8 {
+  :quit        => 0
+  :interrupted => 130  // as a shell reports Ctrl-C
+}
+
 fn main() -> u8 {
+  // However the game ends, there's one more try at saving.
+  claim after run_on_screen returned _ { save_new_shells called }
+  claim after run_on_screen failed _ { save_new_shells called }
+
   options = cli.read<Options>("out-of-the-egg") catch e { return cli.report(e) }
   path = shelf_path(options) catch e {
     return io.report(1, "out-of-the-egg: there's nowhere to keep the shelf: {e}")
@@ -71,16 +89,13 @@ fn main() -> u8 {
   }
 
   var app = App.new(options.seed else view.random_seed(), earlier)
-  ending = run_on_screen(path, edit app) catch e {
-    return io.report(1, "out-of-the-egg: can't use the terminal: {e}")
+  exit_code = exit_code_for(run_on_screen(path, edit app)) catch e {
+    io.report(1, "out-of-the-egg: can't use the terminal: {e}")
   }
 
   save_new_shells(path, edit app) catch e {
     return io.report(1, "out-of-the-egg: can't save the newest shells: {e}")
   }
 
-  match ending {
-    :quit => 0
-    :interrupted => 130  // as a shell reports Ctrl-C
-  }
+  exit_code
 }

@@ -1,6 +1,7 @@
 // These tests run the real main on a fake terminal. Time is simulated, so waiting takes no time.
 import sockets { FakeSignals }
 import system { FakeDisk, FakeEnv, FakeLog, FakeStdin, FakeStdout }
+import tasks
 import unix { FakeTerminal }
 import extra/tui
 import ./game { Game }
@@ -42,10 +43,10 @@ test "it says so if there's no terminal" {
 }
 
 // Types the keys that hatch egg 1, each in the middle of a tick, and returns the score.
-fn type_a_hatching() -> Duration {
-  var model = Game.new(1), now = game.tick_time / 2
+fn type_a_hatching(start: Duration = 0s, habits: Habits = Habits {}) -> Duration {
+  var model = Game.new(1), now = start + game.tick_time / 2
   while model.stage is not :hatched {
-    if players.choose(model, Habits {}) is some(action) {
+    if players.choose(model, habits) is some(action) {
       Stdin.after(now, players.key_for(action))
       model.act(action)
     }
@@ -121,6 +122,89 @@ test "a save that fails is shown, and tried again at the end" {
   Stdin.after(1m, "q")
   expect main() == 0 and saved_times() == [time]
   expect last_screen().contains("Not saved yet")
+}
+
+// Hatches one chick in the first minute, and a slower one from the same egg in the second.
+fn type_two_hatchings() -> (Duration, Duration) {
+  first = type_a_hatching()
+  Stdin.after(1m, "r")
+  (first, type_a_hatching(1m, Habits { breaks_bridges: false }))
+}
+
+// Runs main, with `meanwhile` beside it, and quits after three minutes. Returns the exit code.
+fn run_beside<E>(meanwhile: concurrent fn() fails E) -> u8 {
+  Stdin.after(3m, "q")
+  tasks.all(() => main(), () => meanwhile()).0
+}
+
+test "each chick of a run is saved as it hatches" {
+  run_as_written()
+  (first, second) = type_two_hatchings()
+  exit_code = run_beside(() => {
+    _ = tasks.sleep(first + 1s)
+    expect saved_times() == [first]
+    _ = tasks.sleep(1m - first + second)
+    expect saved_times() == [first, second]
+  })
+
+  expect exit_code == 0 and saved_times() == [first, second]
+}
+
+test "two chicks that hatch in just the same way are both kept" {
+  run_as_written()
+  time = type_a_hatching()
+  Stdin.after(1m, "r")
+  _ = type_a_hatching(1m)
+  Stdin.after(2m, "q")
+  expect main() == 0 and saved_times() == [time, time]
+  expect last_screen().contains("chick 2 of 2")
+}
+
+test "a save that fails is tried again at the next hatching" {
+  run_as_written()
+  (first, second) = type_two_hatchings()
+  Fs.free_bytes = 0
+  exit_code = run_beside(() => {
+    _ = tasks.sleep(1m)
+    expect saved_times().is_empty()
+    Fs.free_bytes = 1_000_000
+    _ = tasks.sleep(second + 1s)
+    expect saved_times() == [first, second]
+  })
+
+  expect exit_code == 0 and not last_screen().contains("Not saved yet")
+}
+
+type Departure = quit | ctrl_c | signal | lost_terminal
+
+test "all the chicks whose saves failed are saved at the end, however it comes" {
+  run_as_written()
+  (first, second) = type_two_hatchings()
+  departure = each(Departure.all)
+  if departure is :ctrl_c { Stdin.after(150s, "\x03") }
+  if departure is :signal { Signals.after(150s, each(:hup, :term)) }
+
+  Fs.free_bytes = 0
+  _ = run_beside(() => {
+    _ = tasks.sleep(2m)
+    expect saved_times().is_empty()
+    Fs.free_bytes = 1_000_000
+    if departure is :lost_terminal { (Terminal.attached, Stdout.lost) = (false, true) }
+  })
+
+  expect saved_times() == [first, second]
+}
+
+test "a chick that another copy saves during the game is kept" {
+  run_as_written()
+  time = type_a_hatching()
+  exit_code = run_beside(() => {
+    _ = tasks.sleep(1s)
+    shelf.save("shelf", players.hatchling(90s))
+    _ = tasks.sleep(1m)
+  })
+
+  expect exit_code == 0 and saved_times() == [90s, time]
 }
 
 test "a shell that can't be saved at all is reported" {

@@ -15,10 +15,14 @@ pub data Hatchling {
   rim: [Row; columns],
 } where time >= 0s
 
+pub spec fn Hatchling.is_from(self, game: Game) -> Bool {
+  @seed == game.seed and @time == game.time and @shell == game.shell
+}
+
 pub fn Hatchling.of(game: Game, now: Moment) -> Hatchling {
   require game.stage is :hatched
 
-  claim result.time == game.time and result.shell == game.shell
+  claim result.is_from(game) and result.hatched_at == now
 
   // Where the ring doubles back, the break follows its lowest part.
   var rim: [Row; columns] = [0; columns]
@@ -32,7 +36,7 @@ pub type Shelf { pub readonly hatchlings: List<Hatchling> = [] }
 
 pub Shelf is Bytes { is_saved = true }
 
-spec fn keeps(before: Shelf, after: Shelf) -> Bool {
+pub spec fn keeps(before: Shelf, after: Shelf) -> Bool {
   before.hatchlings.size <= after.hatchlings.size
     and every i, hatchling in before.hatchlings { after.hatchlings[i] == hatchling }
 }
@@ -70,6 +74,9 @@ const turn_wait = 2s
 
 // Adds to what the file holds now, which another copy of the game may have added to.
 pub fn save(path: Path, hatchling: Hatchling) {
+  claim if succeeds { io.update returned _ }
+  claim never uses files except [io.update]
+
   io.update(path, wait: turn_wait, contents => with_added(contents, hatchling))
 }
 

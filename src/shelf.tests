@@ -36,6 +36,29 @@ test "a file that isn't a shelf is left alone" {
   expect Fs.files["shelf"] == "shopping list"
 }
 
+test "a file that's cut short isn't taken for a shelf with fewer chicks" {
+  for time in [30s, 20s] { save("shelf", hatchling(time)) }
+  whole = io.read("shelf")
+  for size in 0..whole.size { expect decode(whole[..size]) fails Unreadable {} }
+}
+
+test "a shelf that can't be opened isn't taken for an empty one" {
+  save("shelf", hatchling(30s))
+  Fs.denied = ["shelf"]
+  expect load("shelf") fails io.Error { reason: :denied, .. }
+}
+
+test "whichever call fails, a save loses no chick, and it succeeds only if the new one is safe" {
+  save("shelf", hatchling(30s))
+  Fs.failing_calls = [each(0..40)]
+  var is_saved = true
+  save("shelf", hatchling(20s)) catch _ { is_saved = false }
+  Fs.failing_calls = []
+  if not is_saved { save("shelf", hatchling(20s)) }
+  Disk.restart(each(0..3))
+  expect saved_times() == [30s, 20s]
+}
+
 test "games that save at the same time all keep their chicks" {
   run_as_written()
   _ = tasks.map([10s, 20s, 30s], time => save("shelf", hatchling(time)))

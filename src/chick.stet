@@ -47,7 +47,12 @@ pub fn Chick.is_dozing(self) -> Bool { @ticks_until_awake > 0 }
 pub fn Chick.can(self, effort: Effort) -> Bool { not @is_dozing() and @strength >= effort.strength }
 
 // The force that this effort would have on the crest of the pulse.
-pub fn Chick.peak_force(self, effort: Effort) -> Size { @force_at(effort, 100) }
+pub fn Chick.peak_force(self, effort: Effort) -> Size {
+  claim result >= @force(effort)
+  claim if @pulse() == 100 { result == @force(effort) }
+
+  @force_at(effort, 100)
+}
 
 pub fn Chick.force(self, effort: Effort) -> Size {
   // However ill-timed a peck is, it does some damage.

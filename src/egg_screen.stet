@@ -1,7 +1,7 @@
 // The screen for a chick that's still inside: the map, its gauges and a line of advice.
 import extra/tui { Frame }
 import ./chick { Chick, pulse_wave }
-import ./game { Game, News }
+import ./game { Game, News, gives_way }
 import ./grid
 import ./paint { Rgb, cream, ink, muted }
 import ./portrait
@@ -18,6 +18,8 @@ const flash_time = 300ms
 const news_time = 1500ms
 const low_breath = 350
 const low_strength = 400
+
+const loose_cap_advice = "The cap is loose. Push on the green with Enter!"
 
 // The hold at which its bar is full, which is about that of a whole shell.
 const full_hold = 96
@@ -141,7 +143,21 @@ fn air_quality(air: Size) -> Str {
 }
 
 fn is_ready_to_push(game: Game) -> Bool {
+  claim result == (game.chick.can(:push) and gives_way(game.shell, game.chick.peak_force(:push)))
+
   game.chick.can(:push) and game.yields_to(game.chick.peak_force(:push))
+}
+
+// Nothing calls this. It's here to prove that, on the green, the screen says that the cap is loose
+// exactly when a push would take it off.
+pub fn advice_to_push_is_right(take game: Game) -> Bool {
+  require game.stage is :hatching and game.chick.pulse() == 100
+
+  claim result
+
+  says_loose = advice(game).0 == loose_cap_advice
+  game.act(:push)
+  says_loose == (game.stage is :hatched)
 }
 
 fn recent_news(game: Game, max_age: Duration) -> News? {
@@ -157,9 +173,7 @@ fn advice(game: Game) -> (Text, Rgb) {
     return ("Zzz... out of breath. Air holes keep a chick awake.", paint.alarm)
   }
 
-  if is_ready_to_push(game) {
-    return ("The cap is loose. Push on the green with Enter!", paint.leaf)
-  }
+  if is_ready_to_push(game) { return (loose_cap_advice, paint.leaf) }
 
   news = recent_news(game, news_time)
   if news is some(:too_tired(effort)) and not game.chick.can(effort) {

@@ -73,7 +73,7 @@ pub fn Game.tick(edit self) {
 }
 
 // Whether some ring is cracked all the way round, or has bridges that are weaker than this force.
-spec fn gives_way(shell: Shell, force: Int) -> Bool {
+pub spec fn gives_way(shell: Shell, force: Int) -> Bool {
   any spots: [Spot] {
     is_ring(spots) and (hold_along(shell, spots) == 0 or hold_along(shell, spots) < force)
   }

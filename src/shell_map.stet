@@ -106,3 +106,16 @@ test "a crack is drawn joined across the seam" {
   expect lines[0].starts_with(" ─{falling}┊ : :") and lines[0].ends_with(" :╶──{falling}┊ :")
   expect lines[1].starts_with("  :┊{falling}╴ :") and lines[1].ends_with(" : :┊{falling}╴")
 }
+
+test "thinner shell is paler" (thin: Thickness, thick: Thickness) {
+  pale = colors(Cell { thickness: thin, uncut: thin }).1
+  dark = colors(Cell { thickness: thick, uncut: thick }).1
+  expect (thin < thick)
+    == (pale.red > dark.red and pale.green > dark.green and pale.blue > dark.blue)
+}
+
+test "thicker shell has more speckles" {
+  shell = Shell.new(spot => min(spot.column + 2, max_thickness))
+  expect List.filled_by(6, column => glyph(shell, Spot { column, row: 0 })).join("")
+    == "   . :.:::##"
+}

@@ -1,0 +1,90 @@
+import ./maps
+import ./players { Habits }
+
+// The tests expect these to reach each rule's boundary. If the forces change, others may be needed.
+const eggs = [0, 1, 2, 3]
+
+fn screen(game: Game) -> Text {
+  var frame = Frame.new((80, 24))
+  draw(edit frame, game, none)
+  frame.text()
+}
+
+// Returns the game as it was before each peck and push of a player who cuts a whole ring.
+fn moments(seed: Int) -> List<Game> {
+  var game = Game.new(seed), seen = List<Game>()
+  while game.stage is not :hatched {
+    if players.choose(game, Habits { breaks_bridges: false }) is some(action) {
+      if action is :peck | :push { seen.push(game) }
+      game.act(action)
+    }
+
+    for _ in 0..3 { game.tick() }
+  }
+
+  seen
+}
+
+test "the map shows each cell as it is, and marks the bridges once 18 or fewer are left" {
+  set_time_limit(120s)
+  var counts = Set<Int>()
+  for game in eggs.flat_map(seed => moments(seed)) {
+    bridges = Set.of(game.weakest.spots.filter(spot => game.shell.at(spot).uncut > 0))
+    counts.add(bridges.size)
+    for spot, drawn in maps.cells(screen(game), map_top) {
+      cell = game.shell.at(spot)
+      if spot == game.beak {
+        expect drawn == "><"
+      } else if bridges.size <= 18 and bridges.has(spot) {
+        expect drawn == "={cell.uncut}"
+      } else {
+        expect (drawn == "()") == cell.has_hole
+        expect drawn.char_list().all(half => "─│\u{2571}\u{2572}╶╴<>".contains("{half}"))
+          == (cell.uncut == 0 and not cell.has_hole)
+        expect not drawn.starts_with("=")
+      }
+    }
+  }
+
+  expect counts.has(0) and counts.has(18) and counts.has(19)
+}
+
+test "a push on the green goes as the screen said that it would" {
+  set_time_limit(120s)
+  var ties = 0
+  for game in eggs.flat_map(seed => moments(seed)) {
+    if game.chick.pulse() < 100 { continue }
+    var pushed = copy game
+    pushed.act(:push)
+    expect screen(game).contains("The cap is loose") == (pushed.stage is :hatched)
+    if pushed.news is some(:cap_held(force, hold)) {
+      expect screen(game).contains("hold {hold}, best push {force}\n")
+      if force == hold { ties += 1 }
+    }
+  }
+
+  expect ties > 0
+}
+
+test "the gauges show the peck as it is now, and the push as it would be on the green" {
+  var game = Game.new(1)
+  fresh = screen(game)
+  expect fresh.contains("peck 4, on shell 5\n")
+  expect fresh.contains("Strength {"█".repeat(24)}  100%\n")
+  expect fresh.contains("hold 99, best push 24\n")
+
+  game.act(:push)
+  for _ in 0..11 { game.tick() }
+  tired = screen(game)
+  expect tired.contains("peck 6, on shell 5\n")
+  expect tired.contains("Strength {"█".repeat(14)}{"░".repeat(10)}  55%\n")
+  expect tired.contains("Breath   {"█".repeat(19)}{"░".repeat(5)}  75%, no fresh air\n")
+  expect tired.contains("hold 99, best push 14\n")
+  expect tired.contains("The cap holds: a push of 5 against bridges of 99.")
+}
+
+test air_quality {
+  0 => "no fresh air"
+  4 => "a little air"
+  5 => "fresh air"
+}

@@ -49,7 +49,7 @@ fn draw_map(edit frame: Frame, game: Game) {
   shell_map.draw(edit frame, map_top, game.shell)
 
   // Until half of the ring is cut, marking its bridges would give the best route away.
-  bridges = game.weakest.spots[1..].filter(spot => not game.shell.at(spot).is_cracked())
+  bridges = game.weakest.bridges(game.shell)
   if bridges.size <= grid.columns / 2 {
     for spot in bridges {
       shell_map.mark(edit frame, map_top, spot, "={game.shell.at(spot).uncut}", bridge_style)

@@ -41,6 +41,17 @@ pub spec fn hold_along(shell: Shell, spots: [Spot]) -> Int {
 
 pub data Trail { spots: List<Spot>, hold: Int }
 
+// Returns the uncut cells of a ring.
+pub fn Trail.bridges(self, shell: Shell) -> List<Spot> {
+  proved require is_ring(@spots)
+
+  claim every spot: Spot {
+    result.has(spot) == (@spots.has(spot) and shell.at(spot).uncut > 0)
+  }
+
+  @spots[1..].filter(spot => not shell.at(spot).is_cracked())
+}
+
 pub spec fn is_weakest_ring(shell: Shell, ring: Trail) -> Bool {
   is_ring(ring.spots) and ring.hold == hold_along(shell, ring.spots) and every other: [Spot] {
     if is_ring(other) { ring.hold <= hold_along(shell, other) }

@@ -1,9 +1,9 @@
 // The screen that shows the broken shells side by side, and the selected one unrolled.
 import extra/tui { Frame }
 import ./app { App }
-import ./grid { Spot }
 import ./paint { cream, ink, muted }
 import ./portrait
+import ./ring
 import ./shelf { Hatchling }
 import ./shell_map
 
@@ -62,11 +62,10 @@ fn draw_heading(edit frame: Frame, app: App, hatchling: Hatchling) {
 fn draw_map(edit frame: Frame, hatchling: Hatchling) {
   frame.put(4, map_top - 1, "Egg {hatchling.seed}, unrolled. The push snapped each xx.", ink(muted))
   shell_map.draw(edit frame, map_top, hatchling.shell)
-  for column, row in hatchling.rim {
-    spot = Spot { column, row }
-    if not hatchling.shell.at(spot).is_cracked() {
-      shell_map.mark(edit frame, map_top, spot, "xx", ink(cream, paint.alarm))
-    }
+
+  // The rim has only one of the ring's cells in each column, so it may leave out a bridge.
+  for spot in ring.weakest(hatchling.shell).bridges(hatchling.shell) {
+    shell_map.mark(edit frame, map_top, spot, "xx", ink(cream, paint.alarm))
   }
 }
 

@@ -1,0 +1,59 @@
+import ./game { Game }
+import ./grid { Spot }
+import ./maps
+import ./players { Habits }
+import ./shelf { Shelf }
+
+fn screen(hatchlings: [Hatchling], selected: Int) -> Text {
+  var shelf = Shelf.new(), frame = Frame.new((80, 24))
+  for hatchling in hatchlings { shelf.add(hatchling) }
+  var app = App.new(0, shelf)
+  app.select(selected)
+  draw(edit frame, app)
+  frame.text()
+}
+
+// Eggs 10 and 77 end with a bridge that's above another cell of the ring, and so isn't on the rim.
+test "an xx marks each bridge that the push snapped, and nothing else" {
+  (seed, breaks_bridges) = each((1, true), (10, true), (77, true), (1, false))
+  var game = Game.new(seed)
+  players.play(edit game, Habits { breaks_bridges })
+
+  cells = maps.cells(screen([Hatchling.of(game, Moment.epoch())], 0), map_top)
+  marked = cells.keys().filter(spot => cells[spot] == "xx")
+  expect marked.all(spot => game.weakest.spots.has(spot) and game.shell.at(spot).uncut > 0)
+  expect marked.sum(spot => game.shell.at(spot).uncut) == game.weakest.hold
+  expect marked.is_empty() != breaks_bridges
+  expect cells.all((spot, drawn) => drawn == "xx" or drawn == shell_map.glyph(game.shell, spot))
+}
+
+test "every chick can be seen, with its own egg, time and shell" {
+  hatchlings = List.filled_by(each(1, 5, 6, 22), position => {
+    var hatchling = Hatchling { ..players.hatchling(1s * (30 + position)), seed: 700 + position }
+    hole = Spot { column: position, row: 8 }
+    _ = hatchling.shell.cut(hole, 4)
+    hatchling.shell.open_hole(hole)
+    hatchling
+  })
+
+  for position in 0..hatchlings.size {
+    text = screen(hatchlings, position)
+    plank = text.lines()[plank_row]
+    expect text.contains("{name(position)} hatched in 0:{30 + position}.00")
+    expect text.contains("chick {position + 1} of {hatchlings.size}")
+    expect text.contains("Egg {700 + position},")
+    expect maps.cells(text, map_top)[Spot { column: position, row: 8 }] == "()"
+    expect plank.contains("{name(position)} 0:{30 + position}.00")
+    expect plank.count(":") == min(hatchlings.size, 5)
+    expect plank.contains("<") != plank.contains("0:30.00")
+    expect plank.contains(">") != plank.contains("0:{29 + hatchlings.size}.00")
+  }
+}
+
+test "only the earliest of the quickest chicks has the star" {
+  times = [30s, 20s, 20s, 25s]
+  hatchlings = List.filled_by(4, seed => { Hatchling { ..players.hatchling(times[seed]), seed } })
+  text = screen(hatchlings, 3)
+  expect text.contains("Dot 0:20.00*") and text.count("*") == 1
+  expect text.contains("Bean hatched in 0:25.00, 0:05.00 off the record")
+}

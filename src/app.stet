@@ -18,6 +18,9 @@ pub type App {
   pub readonly unsaved: List<Hatchling> = [],
   pub save_problem: Text? = none,
 }
+  // Keys can't reach an egg whose chick is out, and a shell is selected if there are any.
+  claim @shows_shelf or @game.stage != :hatched
+  claim @selected == 0 or @selected < @shelf.hatchlings.size
   claim every method { keeps(old @shelf, @shelf) }
   claim every method except [act, mark_first_saved] { @unsaved == old @unsaved }
 
@@ -28,6 +31,8 @@ pub fn App.new(seed: Int, take shelf: Shelf) -> App {
 }
 
 pub fn App.start_egg(edit self, seed: Int) {
+  claim @game.seed == seed and @game.stage == :waiting and @game.time == 0s
+
   (@game, @ticker) = (Game.new(seed), Ticker.new())
   @shows_shelf = false
 }
@@ -50,7 +55,7 @@ pub fn App.act(edit self, action: Action, now: Moment) {
     hatchling = Hatchling.of(@game, now)
     @shelf.edit_value(shelf => shelf.add(hatchling))
     @unsaved.push(hatchling)
-    @open_shelf()
+    (@shows_shelf, @selected, @lift) = (true, @shelf.hatchlings.size - 1, 0)
   }
 }
 

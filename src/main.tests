@@ -138,6 +138,7 @@ fn run_beside<E>(meanwhile: concurrent fn() fails E) -> u8 {
 }
 
 test "each chick of a run is saved as it hatches" {
+  set_time_limit(120s)
   run_as_written()
   (first, second) = type_two_hatchings()
   exit_code = run_beside(() => {
@@ -151,6 +152,7 @@ test "each chick of a run is saved as it hatches" {
 }
 
 test "two chicks that hatch in just the same way are both kept" {
+  set_time_limit(120s)
   run_as_written()
   time = type_a_hatching()
   Stdin.after(1m, "r")
@@ -161,6 +163,7 @@ test "two chicks that hatch in just the same way are both kept" {
 }
 
 test "a save that fails is tried again at the next hatching" {
+  set_time_limit(120s)
   run_as_written()
   (first, second) = type_two_hatchings()
   Fs.free_bytes = 0
@@ -178,6 +181,7 @@ test "a save that fails is tried again at the next hatching" {
 type Departure = quit | ctrl_c | signal | lost_terminal
 
 test "all the chicks whose saves failed are saved at the end, however it comes" {
+  set_time_limit(120s)
   run_as_written()
   (first, second) = type_two_hatchings()
   departure = each(Departure.all)

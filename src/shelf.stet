@@ -51,7 +51,17 @@ pub fn Shelf.add(edit self, hatchling: Hatchling) {
 }
 
 // Returns the position of the quickest chick. A record has to be beaten, and not just equaled.
-pub fn Shelf.quickest(self) -> Size? { @hatchlings.find_min_by(hatchling => hatchling.time) }
+pub fn Shelf.quickest(self) -> Size? {
+  claim (result is none) == @hatchlings.is_empty()
+  claim if result is some(best) {
+    best < @hatchlings.size and every position, other in @hatchlings {
+      @hatchlings[best].time < other.time
+        or (@hatchlings[best].time == other.time and best <= position)
+    }
+  }
+
+  @hatchlings.find_min_by(hatchling => hatchling.time)
+}
 
 pub data Unreadable {}
 

@@ -67,6 +67,10 @@ fn show_egg(edit app: App) {
 
 // Space and Enter do nothing here, so that one push too many can't skip the hatching.
 fn show_shelf(edit app: App) {
+  claim before App.start_egg(current, seed) {
+    random_seed returned seed or current.selected_hatchling()?.seed == seed
+  }
+
   centered((edit frame) => shelf_screen.draw(edit frame, app))
   if ui.is_pressed(:left) or ui.is_pressed(:char('h')) { app.select(app.selected - 1) }
   if ui.is_pressed(:right) or ui.is_pressed(:char('l')) { app.select(app.selected + 1) }

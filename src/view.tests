@@ -160,6 +160,42 @@ test "the shelf scrolls, and stops at each end" {
   expect earliest.contains("chick 1 of 7") and not earliest.contains("Mango")
 }
 
+test "r starts the selected chick's egg afresh" {
+  // The chicks came from eggs 0 to 3, and the egg that's being played is 1.
+  var player = player_with([5s, 6s, 7s, 8s])
+  steps_back = each(0..4)
+  expect player.press(" s{"h".repeat(steps_back)}").contains("Egg {3 - steps_back},")
+  expect player.press("r").contains("Best 0:05.00    Time 0:00.00")
+  expect player.app.game.seed == 3 - steps_back
+  expect player.app.game.shell == game.Game.new(3 - steps_back).shell
+}
+
+test "n starts a different egg each time" {
+  var player = player_with([5s]), seeds = Set.of([0, 1])
+  for _ in 0..3 {
+    _ = player.press("sn")
+    seeds.add(player.app.game.seed)
+  }
+
+  expect seeds.size == 5
+}
+
+test "the arrows browse the shelf, and Escape leaves it" {
+  var player = player_with([5s, 6s, 7s])
+  expect player.press("s\x1b[D\x1b[D").contains("chick 1 of 3")
+  expect player.press("\x1b[C").contains("chick 2 of 3")
+  expect player.press("l").contains("chick 3 of 3")
+  expect player.press("\x1b").contains("OUT OF THE EGG")
+}
+
+test "the chick can't move while the clock is stopped" {
+  var player = Player {}
+  if each(true, false) { _ = player.press("s") } else { player.session.resize((79, 24)) }
+  _ = player.press(players.key_for(each(Action.all)))
+  _ = player.wait(2)
+  expect player.app.game.stage is :waiting and player.app.game.chick.phase == 0
+}
+
 test "the shelf pauses the game, even when it's empty" {
   var player = Player {}
   _ = player.press("k")

@@ -41,6 +41,31 @@ test "a crack stops where it joins another, even across the seam" (seed: Int) {
   expect cracks(after).filter(spot => spot.column < 18) == [old_crack]
 }
 
+fn damage(shell: Shell, from: Column, to: Column) -> Int {
+  all_spots
+    .filter(spot => from <= spot.column <= to)
+    .sum(spot => shell.at(spot).thickness - shell.at(spot).uncut)
+}
+
+test "a peck's spare force is split between the two directions" (seed: Int) {
+  shell = struck_once(Shell.new(_ => 3), seed, middle, 16)
+  expect [damage(shell, 0, 17), damage(shell, 18, 18), damage(shell, 19, 35)] == [6, 3, 7]
+}
+
+test "a crack that meets another loses its share" (seed: Int) {
+  blocked = struck_once(Shell.new(_ => 3), seed, Spot { column: 19, row: 4 }, 3)
+  shell = struck_once(blocked, seed, middle, 16)
+  expect damage(shell, 0, 17) == 6 and damage(shell, 19, 35) == 3
+}
+
+test "opening a hole uses up some of a peck, and pecking through one doesn't" (seed: Int) {
+  cracked = struck_once(Shell.new(_ => 3), seed, middle, 3)
+  expect damage(struck_once(cracked, seed, middle, 16), 0, 35) == 3 + 11
+
+  holed = struck_once(cracked, seed, middle, 5)
+  expect damage(struck_once(holed, seed, middle, 16), 0, 35) == 3 + 16
+}
+
 test "only a firm peck on a crack opens a hole" {
   cracked = struck_once(Shell.new(_ => 4), 1, middle, 18)
   expect cracked.holes().is_empty()

@@ -37,7 +37,7 @@ pub type Game {
   rng: Rng,
 }
   claim is_weakest_ring(@shell, @weakest)
-  claim every method { has_not_healed(old @shell, @shell) }
+  claim every method { has_not_healed(old @shell, @shell) and @seed == old @seed }
   // Nothing but a push takes the cap off.
   claim every method except [act, push] { (@stage == :hatched) == (old @stage == :hatched) }
   // Once the chick is out, its score and its shell are final.
@@ -60,6 +60,7 @@ pub fn Game.air(self) -> Size {
 
 pub fn Game.tick(edit self) {
   claim @time == if old @stage == :hatching { old @time + tick_time } else { old @time }
+  claim @stage == old @stage and @shell == old @shell and @beak == old @beak
 
   match @stage {
     // The pulse beats, but looking over the egg costs no breath.
@@ -79,6 +80,15 @@ pub spec fn gives_way(shell: Shell, force: Int) -> Bool {
   }
 }
 
+spec fn effort_of(action: Action) -> Effort? {
+  match action {
+    :left | :right => :turn
+    :up | :down => none
+    :peck => :peck
+    :push => :push
+  }
+}
+
 pub fn Game.act(edit self, action: Action) {
   claim (@stage == :hatched)
     == (old @stage == :hatched
@@ -86,6 +96,19 @@ pub fn Game.act(edit self, action: Action) {
         and (old @chick).can(:push)
         and gives_way(old @shell, (old @chick).force(:push))))
   claim @time == old @time
+
+  // No move is made off the clock, and only a peck damages the shell.
+  claim @stage != :waiting
+  claim action == :peck or @shell == old @shell
+
+  // An effort costs its strength. One that's beyond the chick does nothing and costs nothing.
+  claim if old @stage != :hatched and effort_of(action) is some(effort) {
+    if (old @chick).can(effort) {
+      @chick.strength == old @chick.strength - effort.strength
+    } else {
+      @chick == old @chick and @shell == old @shell and @beak == old @beak
+    }
+  }
 
   if @stage is :hatched { return }
   @stage = :hatching

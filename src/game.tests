@@ -61,6 +61,19 @@ test "a hole's air fades with distance" {
   expect after(holed, [:left; 7]).air() == 5 and after(holed, [:left; 18]).air() == 0
 }
 
+test "the chick breathes from every hole, even across the seam" {
+  var game = nearly_cut(0)
+  for column in [34, 35] {
+    game.beak = Spot { column, row: 4 }
+    game.act(:peck)
+  }
+
+  game.act(:right)
+  breath = game.chick.breath
+  game.tick()
+  expect game.air() == 7 + 8 and game.chick.breath == breath + 15 - 4
+}
+
 test "a dozing chick does nothing" (action: Action) {
   var game = after(nearly_cut(0), [:up])
   while not game.chick.is_dozing() { game.tick() }

@@ -14,6 +14,12 @@ pub fn wrap(steps: Int) -> Column { steps.floor_mod(columns) }
 
 // Returns the spot that's this far to the right and down, or none if it's above or below the map.
 pub fn Spot.moved(self, right: i8, down: i8) -> Spot? {
+  // A step that crosses the seam is like any other.
+  claim (result is none) == not (0 <= @row + down < rows)
+  claim if result is some(to) {
+    to.row == @row + down and (to.column - @column - right) % columns == 0
+  }
+
   Spot { column: wrap(@column + right), row: try Row.of(@row + down) }
 }
 

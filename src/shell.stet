@@ -42,6 +42,7 @@ pub fn Shell.at(self, spot: Spot) -> Cell { @cells[spot.column][spot.row] }
 pub fn Shell.cut(edit self, spot: Spot, force: Size) -> Size {
   claim @at(spot).uncut == max((old self).at(spot).uncut - force, 0)
   claim result == max(force - (old self).at(spot).uncut, 0)
+  claim every other: Spot { other == spot or @at(other) == (old self).at(other) }
 
   edit cell = @cells[spot.column][spot.row]
   depth = min(force, cell.uncut)

@@ -34,6 +34,7 @@ pub type Chick {
   pub readonly phase: Phase = 0,
   ticks_until_awake: Size = 0,
 }
+  claim @ticks_until_awake <= doze_ticks
 
 // A gauge can't be fuller than full or emptier than empty.
 fn level(amount: Int) -> Level { amount.clamp(0, full) }
@@ -72,11 +73,26 @@ pub fn Chick.spend(edit self, effort: Effort) {
   @breath = level(@breath - effort.breath)
 }
 
+// After at most this many ticks of rest, the chick is awake and able to push.
+pub spec fn Chick.ticks_to_recover(self) -> Int {
+  if @strength >= Effort.push.strength { return @ticks_until_awake }
+
+  to_crest = if @phase < crest_start {
+    crest_start - @phase
+  } else {
+    crest_start + pulse_wave.size - @phase
+  }
+
+  beats = (Effort.push.strength - @strength).ceil_div(min_recovery)
+  to_crest + (beats - 1) * pulse_wave.size + doze_ticks
+}
+
 // `air` is the breath that holes let in during this tick.
 pub fn Chick.tick(edit self, air: Size) {
   // Resting never costs strength, and every beat gives some back, even with no air at all.
   claim @strength >= old @strength
   claim if @phase == crest_start { @strength > old @strength or @strength == full }
+  claim (old self).can(:push) or 0 <= @ticks_to_recover() < (old self).ticks_to_recover()
 
   @phase = (@phase + 1) % pulse_wave.size
   if @phase == crest_start {

@@ -1,6 +1,7 @@
 # Notes
 
 ## Open questions
+- Should choosing a route through thin shell be rewarded? The spec only says that cracks run farther there, which they do. With today's forces and eggs, the middle row is about a second quicker than following the pale shell.
 - Can a chick die? The spec doesn't say. Here it can't: with no breath left it dozes, which costs time.
 - Does a closed ring end the game by itself? Here it doesn't. The chick still has to push, though any push will do.
 - Do the earlier chicks include those of earlier runs? Here they do, so the shelf is kept in a file.

@@ -20,7 +20,8 @@ It needs a terminal of at least 80 by 24. The map can be read without color, but
 
 ## How to hatch quickly
 - **Peck when the beak turns green.** That's the crest of the pulse. A tired chick pecks feebly, so skip a beat now and then.
-- **Follow the pale shell.** It's thin, so cracks run farther there. They run both ways, so peck a few cells beyond the last one.
+- **Keep to the middle row.** Pale shell is thin, so cracks run farther there, but a detour to it doesn't pay. On eggs 100 to 299, a test player averaged 21.5 seconds along the middle, 22.8 following the pale shell and 30.6 following the dark.
+- **Peck two cells beyond the last crack,** since cracks run both ways.
 - **Peck on a crack to open an air hole.** More breath brings strength back faster, and a chick with none dozes off. A hole's air fades as you turn away from it.
 - **You needn't cut it all.** Once the bridges hold less than your best push, push on the green. Under 25 seconds is a good time.
 

@@ -1,4 +1,4 @@
-import ./players { Habits }
+import ./players { Habits, Sweep }
 
 // Returns a game on the pulse's crest, whose shell is 4 thick and cracked along the beak's row, all
 // but the first `bridges` columns.
@@ -93,16 +93,16 @@ test "however badly it has been paced, a chick can hatch" (seed: Int, moves: [(A
   expect game.stage is :hatched
 }
 
-fn average_time(habits: Habits) -> Duration {
+fn average_time(habits: Habits, eggs: Int = 4) -> Duration {
   var total = 0s
-  for seed in 0..4 {
+  for seed in 0..eggs {
     var game = Game.new(seed)
     players.play(edit game, habits)
     expect game.stage is :hatched
     total += game.time
   }
 
-  total / 4
+  total / eggs
 }
 
 test "timing, resting, holes and pushing early all pay off" {
@@ -114,4 +114,15 @@ test "timing, resting, holes and pushing early all pay off" {
   expect average_time(Habits { opens_holes: false }) > skilled + 5s
   expect average_time(Habits { breaks_bridges: false }) > skilled + 5s
   expect average_time(Habits { min_pulse: 0, peck_strength: 0 }) > skilled * 2
+}
+
+// README.md's advice rests on this. Each player differs from the first in one way only.
+test "the middle row beats following pale or dark shell, and a gap of two beats one or five" {
+  set_time_limit(240s)
+  advised = average_time(Habits { sweep: Sweep {} }, eggs: 10)
+  expect advised < 25s
+  expect average_time(Habits { sweep: Sweep { route: :palest } }, eggs: 10) > advised
+  expect average_time(Habits { sweep: Sweep { route: :darkest } }, eggs: 10) > advised + 5s
+  expect average_time(Habits { sweep: Sweep { gap: 1 } }, eggs: 10) > advised
+  expect average_time(Habits { sweep: Sweep { gap: 5 } }, eggs: 10) > advised
 }

@@ -1,10 +1,18 @@
-// Players for tests. They go by what the screen shows, and press one key in every third tick.
+// Players for tests. They press one key in every third tick.
 import ./game { Action, Game }
 import ./grid { Spot }
 import ./shelf { Hatchling }
 import ./shell { Shell }
 
+pub type Route = middle_row | palest | darkest
+
+// Works its way to the right, and pecks `gap` columns beyond the farthest crack.
+pub data Sweep { route: Route = :middle_row, gap: Int = 2 }
+
 pub data Habits {
+  // How it cuts until the bridges are marked. With none it follows the weakest ring from the start,
+  // though the screen doesn't show that.
+  sweep: Sweep? = none,
   // It pecks only while the pulse is in this range.
   min_pulse: Int = 100,
   max_pulse: Int = 100,
@@ -25,8 +33,40 @@ fn toward(beak: Spot, target: Spot) -> Action? {
   }
 }
 
-// Aims a little way into the nearest bridge, so that the crack runs both ways along it.
-fn next_cut(game: Game) -> Spot? {
+// The thickness of a cell and of those on each side of it.
+fn darkness(shell: Shell, spot: Spot) -> Int {
+  [i8(-1), 0, 1].filter_map(right => spot.moved(right, 0)).sum(near => shell.at(near).thickness)
+}
+
+// Goes only by what the map shows.
+fn Sweep.next_cut(self, game: Game) -> Spot? {
+  // The first crack may have run this far back from where the beak began.
+  tail = grid.columns / 2 - 6
+  cracks = grid.all_spots.filter(spot => game.shell.at(spot).is_cracked())
+  tip = cracks.max_by(spot => grid.wrap(spot.column - tail))
+  ahead = if tip is some(spot) {
+    Spot { ..spot, column: grid.wrap(spot.column + @gap) }
+  } else {
+    Spot { column: grid.columns / 2, row: grid.rows / 2 }
+  }
+
+  // It stays within a row of the crack, so that the next one can join it.
+  choices = grid.all_spots
+    .filter(spot => spot.column == ahead.column and (tip is none or spot.distance(ahead) <= 1))
+    .sorted_by(spot => spot.distance(ahead))
+  match @route {
+    :middle_row => Spot { ..ahead, row: grid.rows / 2 }
+    :palest => choices.min_by(spot => darkness(game.shell, spot))
+    :darkest => choices.min_by(spot => -darkness(game.shell, spot))
+  }
+}
+
+fn next_cut(game: Game, habits: Habits) -> Spot? {
+  if habits.sweep is some(sweep) and game.weakest.bridges(game.shell).size > 18 {
+    return sweep.next_cut(game)
+  }
+
+  // Aim a little way into the nearest bridge, so that the crack runs both ways along it.
   bridges = game.weakest.spots.filter(spot => not game.shell.at(spot).is_cracked())
   bridges.min_by(spot => {
     is_beside_crack = game.weakest.spots.any(other => {
@@ -47,7 +87,8 @@ pub fn choose(game: Game, habits: Habits) -> Action? {
 
   wants_hole = habits.opens_holes and game.air() < 5 and chick.breath < 750
   is_on_crack = game.shell.at(game.beak).is_cracked()
-  if not (wants_hole and is_on_crack) and toward(game.beak, try next_cut(game)) is some(move) {
+  if not (wants_hole and is_on_crack)
+      and toward(game.beak, try next_cut(game, habits)) is some(move) {
     return move
   }
 

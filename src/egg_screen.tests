@@ -59,6 +59,7 @@ test "a push on the green goes as the screen said that it would" {
     expect screen(game).contains("The cap is loose") == (pushed.stage is :hatched)
     if pushed.news is some(:cap_held(force, hold)) {
       expect screen(game).contains("hold {hold}, best push {force}\n")
+      if screen(game).contains("Nearly there") { expect hold < 24 }
       if force == hold { ties += 1 }
     }
   }
@@ -81,6 +82,34 @@ test "the gauges show the peck as it is now, and the push as it would be on the 
   expect tired.contains("Breath   {"█".repeat(19)}{"░".repeat(5)}  75%, no fresh air\n")
   expect tired.contains("hold 99, best push 14\n")
   expect tired.contains("The cap holds: a push of 5 against bridges of 99.")
+}
+
+test "the beak is green just while a peck is hardest, and the pulse's pointer keeps step" {
+  var game = Game.new(1)
+  for phase in 0..24 {
+    var frame = Frame.new((80, 24))
+    draw(edit frame, game, none)
+    runs = frame.runs()
+    beak = runs[map_top + 4].first_where(run => run.text == "><") else panic("there's no beak")
+    expect (beak.style.background == ink(paint.leaf).color) == (game.chick.force(:peck) == 16)
+    expect frame.text().lines()[11] == "{" ".repeat(bar_left + phase)}▼"
+    game.tick()
+  }
+}
+
+test "a peck's report counts only the cells that it cracked" {
+  var game = Game.new(1)
+  while game.chick.pulse() < 100 { game.tick() }
+  game.act(:peck)
+  for _ in 0..8 { game.act(:left) }
+  before = game.shell
+  game.act(:peck)
+  cracked =
+    grid.all_spots.count(spot => before.at(spot).uncut > 0 and game.shell.at(spot).uncut == 0)
+  expect screen(game).contains("The crack runs {cracked} cells.")
+
+  game.act(:peck)
+  expect screen(game).contains("A tired chick pecks feebly.")
 }
 
 test air_quality {

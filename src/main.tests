@@ -115,6 +115,34 @@ test "the shelf is kept under the home folder unless a file is named" {
   expect saved_times("/home/ann/.local/share/out-of-the-egg/shelf") == [time]
 }
 
+test "every earlier chick is loaded, from under XDG_DATA_HOME if that's set" {
+  run_as_written()
+  Env.arguments = []
+  Env.vars = Map.of_pairs([("HOME", "/home/ann"), ("XDG_DATA_HOME", "/data")])
+  io.make_folders("/data/out-of-the-egg")
+  for time in [7s, 8s, 9s] {
+    shelf.save("/data/out-of-the-egg/shelf", players.hatchling(time))
+  }
+
+  Stdin.after(1s, "s")
+  Stdin.after(2s, "q")
+  expect main() == 0 and last_screen().contains("chick 3 of 3")
+}
+
+test "each run has a different egg unless one is chosen" {
+  run_as_written()
+  Env.arguments = ["--shelf", "shelf"]
+  var screens = Set<Text>()
+  for _ in 0..2 {
+    Stdout.out = []
+    Stdin.after(10ms, "q")
+    expect main() == 0
+    screens.add(last_screen())
+  }
+
+  expect screens.size == 2
+}
+
 test "a save that fails is shown, and tried again at the end" {
   run_as_written()
   Fs.failing_changes = [0]

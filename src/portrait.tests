@@ -16,6 +16,14 @@ test "the beak shows only through a crack" (beak: Spot, seed: Int) {
   expect orange_pixels(frame) == 1
 }
 
+test "only a crack shows dark from outside" (spot: Spot, seed: Int) {
+  var shell = Shell.new(_ => 3)
+  _ = shell.cut(spot, 2)
+  expect surface(shell, seed, spot.column, map_top + spot.row) == tint(seed)
+  _ = shell.cut(spot, 1)
+  expect surface(shell, seed, spot.column, map_top + spot.row) == crack_color
+}
+
 test "a shell can be drawn however it broke" (rim: [Row; columns], lift: Lift, has_chick: Bool) {
   var frame = Frame.new((width, height / 2))
   draw_broken(

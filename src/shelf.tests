@@ -7,10 +7,11 @@ with Fs, Disk, FileInfo, FileControl = FakeDisk.new(), Log = FakeLog.new()
 fn saved_times() -> List<Duration> { load("shelf").hatchlings.map(each_one => each_one.time) }
 
 test "a shell breaks along its weakest ring, and is the same when it's read back" {
-  var game = Game.new(3)
+  var game = Game.new(each(3, 10))
   players.play(edit game, Habits {})
   hatched = Hatchling.of(game, Moment.epoch())
   for column, row in hatched.rim { expect game.weakest.spots.has(grid.Spot { column, row }) }
+  expect game.weakest.spots.all(spot => spot.row <= hatched.rim[spot.column])
 
   save("shelf", hatched)
   expect load("shelf").hatchlings == [hatched]

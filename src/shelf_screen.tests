@@ -57,3 +57,21 @@ test "only the earliest of the quickest chicks has the star" {
   expect text.contains("Dot 0:20.00*") and text.count("*") == 1
   expect text.contains("Bean hatched in 0:25.00, 0:05.00 off the record")
 }
+
+test "each place on the plank has the picture of its own chick's shell" {
+  hatchlings = List.filled_by(5, row => {
+    Hatchling { ..players.hatchling(9s), rim: [2 * row; grid.columns] }
+  })
+
+  text = screen(hatchlings, 0)
+  for slot in 1..5 {
+    var alone = Frame.new((portrait.width, plank_row))
+    portrait.draw_broken(edit alone, 0, plank_row - 1, hatchlings[slot], resting_lift, false)
+    for row, line in alone.text().lines() {
+      if line.is_empty() { continue }
+      shown = text.lines()[row].char_list()
+      expect shown[slots_left + slot * slot_width..].first_items(line.char_count())
+        == line.char_list()
+    }
+  }
+}

@@ -107,6 +107,16 @@ test "a crack is drawn joined across the seam" {
   expect lines[1].starts_with("  :┊{falling}╴ :") and lines[1].ends_with(" : :┊{falling}╴")
 }
 
+test "a crack that forks, or runs straight down, is drawn joined" {
+  var shell = Shell.new(_ => 4)
+  for (column, row) in [(5, 1), (6, 0), (6, 2), (9, 0), (9, 1)] {
+    _ = shell.cut(Spot { column, row }, 4)
+  }
+
+  expect glyph(shell, Spot { column: 5, row: 1 }) == "╶<"
+  expect glyph(shell, Spot { column: 9, row: 0 }) == "││"
+}
+
 test "thinner shell is paler" (thin: Thickness, thick: Thickness) {
   pale = colors(Cell { thickness: thin, uncut: thin }).1
   dark = colors(Cell { thickness: thick, uncut: thick }).1

@@ -145,6 +145,7 @@ test "a new shell is shown beside the earlier ones, with its time" {
   time = paint.stopwatch(player.app.game.time)
   expect screen.contains("Hazel hatched in {time}, the best time!")
   expect screen.contains("Pip 1:30.00    Dot 1:20.00   Hazel {time}*")
+  expect player.app.lift == portrait.max_lift
 
   // Keys that were meant for the egg don't leave the shelf, or add the chick again.
   expect player.press(" \rs") == screen

@@ -56,6 +56,9 @@ fn autosave(path: Path, edit app: App) {
 
 // Takes over the terminal, runs the view until it ends, and then puts the terminal back.
 fn run_on_screen(path: Path, edit app: App) -> ui.Ending {
+  // A fresh App would forget the chicks that are waiting to be saved.
+  claim never uses App.new
+
   options = ui.Options { uses_mouse: false }
   (ending, received) = terminal.full_screen(time_to_stop, screen => with ScreenIo = screen.io() {
     ui.run(edit app, options, (edit draft, edit provider) => with ui.View = edit provider {

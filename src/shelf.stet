@@ -23,6 +23,7 @@ pub fn Hatchling.of(game: Game, now: Moment) -> Hatchling {
   require game.stage is :hatched
 
   claim result.is_from(game) and result.hatched_at == now
+  claim every spot in game.weakest.spots { spot.row <= result.rim[spot.column] }
 
   // Where the ring doubles back, the break follows its lowest part.
   var rim: [Row; columns] = [0; columns]

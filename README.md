@@ -26,14 +26,24 @@ It needs a terminal of at least 80 by 24. The map can be read without color, but
 - **You needn't cut it all.** Once the bridges hold less than your best push, push on the green. Under 25 seconds is a good time.
 
 ## What's proved
-- A push takes the cap off exactly when the chick is able to push, and some ring around the egg is either cracked all the way or has bridges weaker than that push. This covers rings of every shape, including those that cross the seam at a corner or double back over it. No other move, and no passing of time, takes the cap off.
-- No move and no passing of time heals a cell or closes a hole.
-- Each tick after the first move adds 50 ms to the score, and moves add nothing. Once the chick is out, its time and its shell don't change.
-- Every peck that the chick is able to make has some force, and every beat gives back some strength unless it's full.
-- The bytes that a save produces read back with every earlier chick in its place, and with the new one.
+These are about moves, ticks and saves that finish. That none of them panics or runs forever is only tested.
+
+- **The cap.** A push takes it off exactly when the chick is able to push, and some ring around the egg is either cracked all the way or has bridges weaker than that push. This covers rings of every shape, including those that cross the seam at a corner or double back over it. No other move, and no passing of time, takes the cap off.
+- **The advice to push.** On the pulse's crest, once the clock has started, the advice is "The cap is loose" exactly when a push would take it off. Drawing that line is only tested.
+- **The shell.** No move and no passing of time heals a cell or closes a hole, and only a peck does damage.
+- **Efforts.** A turn, a peck or a push costs its strength. One that's beyond the chick leaves it and the shell as they were.
+- **A way out.** However a game has been played, resting makes the chick fit to push, and there are moves that hatch it. src/way_out.stet has them.
+- **The score.** The first move starts the clock, each tick after it adds 50 ms, and moves add nothing. A pause adds nothing, and all the time between pauses counts toward the next tick, however short it is, unless the program falls a whole tick behind. Once the chick is out, its time and its shell don't change. Reading the clock on time, and telling when the game is paused, are only tested.
+- **The shelf.** A chick that hatches goes on it with its own egg, time and shell, and none leaves it during a run. The chick waits to be saved until a save of it has succeeded, and however the game ends, short of a crash or a kill, there's one more try. The bytes that a save produces read back with every earlier chick in its place, and with the new one. Nothing else writes a file. Getting those bytes into the file, and loading it at the start, are only tested.
+- **Records and retries.** The record is held by the earliest of the quickest chicks. An egg that's started from the shelf is the selected chick's or a random one. Drawing the star, and which key starts which egg, are only tested.
+
+## What's checked at run time
+- A hole is opened only in a crack, and a shelf file with an impossible cell or a negative time is refused.
+- The clock never goes back, and no key moves a chick that's out already.
 
 ## What's only tested
 - When the chick is able to push or peck and how hard, its breath, and how cracks run. Cracks are tested to run the same way wherever the seam is.
-- That a chick can still hatch after bad play, and that timing, resting, holes and an early push each save time. Test players check those.
-- The screens, the keys and the ticking of the clock.
-- Handing a new shell to the save, and writing the file, including on a full disk, in a power cut and with several saves at once.
+- The advice on how to hatch quickly. Test players check that timing, resting, holes, an early push, the middle row and the spacing of pecks each save time. They're simple players, and a person may find a better route.
+- The keys and the screens, including the map's cracks and bridges, the green beak, the gauges, and the shelf's shells and snapped bridges.
+- Whole runs with two chicks, with a save that fails and is tried again, and with another copy saving too.
+- Writing the file, including on a full or failing disk, in a power cut and with several saves at once. A file that's cut short is refused.

@@ -109,12 +109,20 @@ test "the clock shows the time in the egg, to the last whole tick" (spells: Spel
   }
 }
 
-test "after a stall, the game goes on from where it was" {
+test "a slow terminal doesn't slow the clock" {
+  var player = Player {}
+  _ = player.press("k")
+  for _ in 0..25 { player.let_pass(120ms) }
+  expect player.app.game.time == 3s
+}
+
+test "a stall is on the clock, and the chick lives through it" {
   var player = Player {}
   _ = player.press("k")
   player.let_pass(10s)
-  expect player.app.game.time == 50ms and player.app.game.chick.phase == 1
-  expect player.wait(19).contains("Time 0:01.00")
+  expect player.app.game.time == 10s
+  expect player.app.game.chick.phase == 8 and player.app.game.chick.breath == 200
+  expect player.wait(20).contains("Time 0:11.00")
 }
 
 test "a screen of any size can be drawn, and q quits it" (columns: u8, rows: u8) {

@@ -75,9 +75,9 @@ spec fn App.time_played(self) -> Duration { @game.time + @ticker.into_tick }
 pub fn App.keep_time(edit self, now: Duration, is_playing: Bool) {
   claim @ticker.read_at == now and @ticker.is_running == is_playing
 
-  // A pause adds nothing, and no time between pauses is lost, however short it is.
+  // A pause adds nothing, and no time between pauses is lost, however short or long it is.
   claim if not old @ticker.is_running { @time_played() == (old self).time_played() }
-  claim if old @ticker.is_running and @game.stage == :hatching and (old @ticker).keeps_up(now) {
+  claim if old @ticker.is_running and @game.stage == :hatching {
     @time_played() == (old self).time_played() + (now - old @ticker.read_at)
   }
 

@@ -80,7 +80,7 @@ test "the time between two pauses counts, however short it is" {
 }
 
 type Interruption = key | shelf | small_terminal
-type Spell = Duration where 0s <= it <= 50ms
+type Spell = Duration where 0s <= it <= 500ms
 type Spells = List<(Spell, Interruption)> where it.size <= 12
 
 test "the clock shows the time in the egg, to the last whole tick" (spells: Spells) {
@@ -123,6 +123,23 @@ test "a stall is on the clock, and the chick lives through it" {
   expect player.app.game.time == 10s
   expect player.app.game.chick.phase == 8 and player.app.game.chick.breath == 200
   expect player.wait(20).contains("Time 0:11.00")
+}
+
+// An action, and the number of ticks that pass after it.
+type Moves = List<(Action, u8)> where it.size <= 12
+
+test "a game goes the same way however seldom it's drawn" (moves: Moves) {
+  set_time_limit(120s)
+  var player = Player {}, model = game.Game.new(1)
+  for (action, ticks) in moves {
+    _ = player.press(players.key_for(action))
+    model.act(action)
+    expect player.app.game.time == model.time and player.app.game.shell == model.shell
+    expect player.app.game.chick == model.chick and player.app.game.beak == model.beak
+
+    player.session.advance(game.tick_time * ticks)
+    for _ in 0..ticks { model.tick() }
+  }
 }
 
 test "a screen of any size can be drawn, and q quits it" (columns: u8, rows: u8) {

@@ -1,5 +1,5 @@
 // The state of the interface, and what the player can do to it.
-import ./game { Action, Game }
+import ./game { Action, Game, tick_time }
 import ./portrait { Lift, max_lift }
 import ./shelf { Hatchling, Shelf, keeps }
 import ./ticker { Ticker }
@@ -81,7 +81,14 @@ pub fn App.keep_time(edit self, now: Duration, is_playing: Bool) {
     @time_played() == (old self).time_played() + (now - old @ticker.read_at)
   }
 
-  if @ticker.advance(now, is_playing) { @game.tick() }
+  ticks = @ticker.advance(now, is_playing)
+  for done in 0..ticks {
+    invariant @game.stage == old @game.stage
+    invariant @game.time
+      == old @game.time + if @game.stage == :hatching { tick_time * done } else { 0s }
+
+    @game.tick()
+  }
 }
 
 pub fn App.raise_cap(edit self) { @lift = min(@lift + 1, max_lift) }

@@ -37,6 +37,7 @@ pub type Game {
   rng: Rng,
 }
   claim is_weakest_ring(@shell, @weakest)
+  claim @time >= 0s
   claim every method { has_not_healed(old @shell, @shell) and @seed == old @seed }
   // Nothing but a push takes the cap off.
   claim every method except [act, push] { (@stage == :hatched) == (old @stage == :hatched) }

@@ -58,11 +58,11 @@ fn type_a_hatching(start: Duration = 0s, habits: Habits = Habits {}) -> Duration
   model.time
 }
 
-// Only what changes is sent to the terminal, so this replays the output up to the switch back to
+// Only what changes is sent to the terminal, so this replays the output without switching back to
 // the shell's screen.
 fn last_screen() -> Text {
   var pane = tui.Pane.new(80, 24, 0)
-  _ = pane.push(Stdout.out.cut_bytes("\x1b[?1049l").0)
+  _ = pane.push(Stdout.out.replace("\x1b[?1049l", ""))
   pane.frame(0).text()
 }
 
@@ -88,6 +88,16 @@ test "the clock starts again, with no key, once the terminal is large enough" {
   Stdin.after(6030ms, "q")
   expect main() == 0
   expect last_screen().contains("Time 0:02.05")
+}
+
+test "the clock stops while Ctrl-Z has suspended the program" {
+  run_as_written()
+  Stdin.after(5ms, "k")
+  Stdin.after(1030ms, "\x1a")
+  Signals.after(1830ms, :cont)
+  Stdin.after(2830ms, "q")
+  expect main() == 0
+  expect last_screen().contains("Time 0:02.00")
 }
 
 fn saved_times(path: Path = "shelf") -> List<Duration> {

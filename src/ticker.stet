@@ -19,23 +19,18 @@ pub fn Ticker.time_to_tick(self) -> Duration {
   tick_time - @into_tick
 }
 
-// Whether a reading now would be too soon to skip a tick.
-pub spec fn Ticker.keeps_up(self, now: Duration) -> Bool {
-  @into_tick + (now - @read_at) < tick_time * 2
-}
-
-// Counts the time up to `now`, and then runs or pauses. Returns whether a tick is due. After a
-// stall only one is, so that the game doesn't run on while the player can't see it.
-pub fn Ticker.advance(edit self, now: Duration, is_running: Bool) -> Bool {
+// Counts the time up to `now`, and then runs or pauses. Returns how many ticks are due, which may
+// be several if the terminal is slow.
+pub fn Ticker.advance(edit self, now: Duration, is_running: Bool) -> Size {
   require now >= @read_at
 
   claim @read_at == now and @is_running == is_running
-  claim if not old @is_running { not result and @into_tick == old @into_tick }
-  claim if old @is_running and (old self).keeps_up(now) {
-    @into_tick + (if result { tick_time } else { 0s }) == old @into_tick + (now - old @read_at)
+  claim if not old @is_running { result == 0 and @into_tick == old @into_tick }
+  claim if old @is_running {
+    @into_tick + tick_time * result == old @into_tick + (now - old @read_at)
   }
 
   played = if @is_running { @into_tick + (now - @read_at) } else { @into_tick }
   self = Ticker { is_running, read_at: now, into_tick: played % tick_time }
-  played >= tick_time
+  played / tick_time
 }

@@ -84,6 +84,17 @@ test "the gauges show the peck as it is now, and the push as it would be on the 
   expect tired.contains("The cap holds: a push of 5 against bridges of 99.")
 }
 
+test "the gauges show no force for an effort that the chick can't make" {
+  var game = Game.new(1)
+  while game.chick.pulse() < 100 { game.tick() }
+  for _ in 0..3 { game.act(:peck) }
+  expect screen(game).contains("peck 7,") and screen(game).contains("best push 0\n")
+
+  game.act(:peck)
+  game.act(:left)
+  expect screen(game).contains("peck 0,")
+}
+
 test "the beak is green just while a peck is hardest, and the pulse's pointer keeps step" {
   var game = Game.new(1)
   for phase in 0..24 {

@@ -111,6 +111,16 @@ pub fn Game.act(edit self, action: Action) {
     }
   }
 
+  // The forces on the gauges are real. A peck cuts that deep, and on the crest the best push breaks
+  // any bridges that hold less.
+  claim if old @stage != :hatched and action == :peck {
+    @shell.at(@beak).uncut == max((old @shell).at(@beak).uncut - (old @chick).force(:peck), 0)
+  }
+
+  claim if action == :push and (old @chick).pulse() == 100 {
+    @stage == :hatched or old @weakest.hold >= (old @chick).peak_force(:push)
+  }
+
   if @stage is :hatched { return }
   @stage = :hatching
   match action {

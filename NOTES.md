@@ -23,7 +23,7 @@
 - A peck's spare force is split between the two directions. A crack that meets another stops, and its share is lost.
 - Every egg has the same amount of thin and thick shell, though some have easier routes than others.
 - Bridges are marked only once 18 or fewer are left, so that the marks don't give away the best route.
-- "Best push" is the force that a push would have on the crest, at the chick's present strength. It's shown even while the chick is too tired to push.
+- "Best push" is the force that a push would have on the crest, at the chick's present strength. Like the peck's force, it's 0 while the chick is too tired for that effort, or dozing.
 - On the shelf, every bridge that the push snapped has an xx, and nothing else does.
 - Time is counted in ticks of 50 ms, from the first move. It stops on the shelf, while the terminal is too small and while Ctrl-Z has suspended the program. The part of a tick that was played before a pause counts after it.
 - Nothing else stops the clock or the chick. A slow terminal just shows fewer frames, and time spent stopped by another program's signal counts.

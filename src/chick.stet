@@ -63,6 +63,7 @@ pub fn Chick.force(self, effort: Effort) -> Size {
 }
 
 fn Chick.force_at(self, effort: Effort, pulse: Int) -> Size {
+  if not @can(effort) { return 0 }
   (effort.max_force * @strength * pulse).ceil_div(full * 100)
 }
 

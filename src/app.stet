@@ -2,6 +2,7 @@
 import ./game { Action, Game, tick_time }
 import ./portrait { Lift, max_lift }
 import ./shelf { Hatchling, Shelf, keeps }
+import ./shell { has_not_healed }
 import ./ticker { Ticker }
 
 pub type App {
@@ -23,6 +24,8 @@ pub type App {
   claim @selected == 0 or @selected < @shelf.hatchlings.size
   claim every method { keeps(old @shelf, @shelf) }
   claim every method except [act, mark_first_saved] { @unsaved == old @unsaved }
+  // Only a move or the clock changes a game, so pausing, browsing and saving can't heal its shell.
+  claim every method except [start_egg, act, keep_time] { identical(@game, old @game) }
 
 pub fn App.new(seed: Int, take shelf: Shelf) -> App {
   claim result.game.seed == seed and result.shelf.hatchlings == (old shelf).hatchlings
@@ -39,6 +42,12 @@ pub fn App.start_egg(edit self, seed: Int) {
 
 pub fn App.act(edit self, action: Action, now: Moment) {
   require @game.stage is not :hatched
+
+  // The game's rules hold for the move that the player made.
+  claim (@game.stage == :hatched) == (old @game).is_opened_by(action)
+  claim @game.stage != :waiting and @game.time == old @game.time and @game.seed == old @game.seed
+  claim has_not_healed(old @game.shell, @game.shell)
+  claim action == :peck or @game.shell == old @game.shell
 
   // A new chick goes on the shelf, and waits to be saved behind any that are still waiting.
   claim if @game.stage is :hatched {
@@ -74,6 +83,7 @@ spec fn App.time_played(self) -> Duration { @game.time + @ticker.into_tick }
 // Counts the time up to `now`. `is_playing` says whether the time after that will count.
 pub fn App.keep_time(edit self, now: Duration, is_playing: Bool) {
   claim @ticker.read_at == now and @ticker.is_running == is_playing
+  claim @game.stage == old @game.stage and @game.shell == old @game.shell
 
   // A pause adds nothing, and no time between pauses is lost, however short or long it is.
   claim if not old @ticker.is_running { @time_played() == (old self).time_played() }
@@ -83,7 +93,7 @@ pub fn App.keep_time(edit self, now: Duration, is_playing: Bool) {
 
   ticks = @ticker.advance(now, is_playing)
   for done in 0..ticks {
-    invariant @game.stage == old @game.stage
+    invariant @game.stage == old @game.stage and @game.shell == old @game.shell
     invariant @game.time
       == old @game.time + if @game.stage == :hatching { tick_time * done } else { 0s }
 

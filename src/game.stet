@@ -90,12 +90,13 @@ spec fn effort_of(action: Action) -> Effort? {
   }
 }
 
+// Whether this move would take the cap off.
+pub spec fn Game.is_opened_by(self, action: Action) -> Bool {
+  action == :push and @chick.can(:push) and gives_way(@shell, @chick.force(:push))
+}
+
 pub fn Game.act(edit self, action: Action) {
-  claim (@stage == :hatched)
-    == (old @stage == :hatched
-      or (action == :push
-        and (old @chick).can(:push)
-        and gives_way(old @shell, (old @chick).force(:push))))
+  claim (@stage == :hatched) == (old @stage == :hatched or (old self).is_opened_by(action))
   claim @time == old @time
 
   // No move is made off the clock, and only a peck damages the shell.

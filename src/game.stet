@@ -112,6 +112,9 @@ pub fn Game.act(edit self, action: Action) {
     }
   }
 
+  // Aiming neither tires the chick nor refreshes it.
+  claim if effort_of(action) is none { @chick == old @chick }
+
   // The forces on the gauges are real. A peck cuts that deep, and on the crest the best push breaks
   // any bridges that hold less.
   claim if old @stage != :hatched and action == :peck {

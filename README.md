@@ -34,7 +34,7 @@ These are about moves, ticks and saves that finish. That none of them panics or 
 - **Efforts.** A turn, a peck or a push costs its strength, and aiming doesn't change the chick's body. An effort that's beyond the chick leaves it and the shell as they were. A peck cuts its cell as deep as its gauge says, and on the crest a push breaks any bridges that hold less than the "best push". Drawing those numbers is only tested.
 - **A way out.** However a game has been played, resting makes the chick fit to push, and there are moves that hatch it. src/way_out.stet has them.
 - **The score.** The first move starts the clock, each tick after it adds 50 ms, and moves add nothing. A pause adds nothing, and all the time between pauses counts, however short it is and however late the program reads its clock. Once the chick is out, its time and its shell don't change. Telling when the game is paused, and that the chick lives through every tick, are only tested.
-- **The shelf.** A chick that hatches goes on it with its own egg, time and shell, and none leaves it during a run. The chick waits to be saved until a save of it has succeeded, and however the game ends, short of a crash or a kill, there's one more try. The bytes that a save produces read back with every earlier chick in its place, and with the new one. Nothing else writes a file. Getting those bytes into the file, and loading it at the start, are only tested.
+- **The shelf.** A chick that hatches goes on it once, with its own egg, time and shell, and no other comes or goes during a run. The chick waits to be saved until a save of it has succeeded, and however the game ends, short of a crash or a kill, there's one more try. The bytes that a save produces read back with every earlier chick in its place, the new one and no other. Nothing else writes a file. Getting those bytes into the file, and loading it at the start, are only tested.
 - **Records and retries.** The record is held by the earliest of the quickest chicks. An egg that's started from the shelf is the selected chick's or a random one. Drawing the star, and which key starts which egg, are only tested.
 
 ## What's checked at run time

@@ -1,7 +1,7 @@
 // The state of the interface, and what the player can do to it.
 import ./game { Action, Game, tick_time }
 import ./portrait { Lift, max_lift }
-import ./shelf { Hatchling, Shelf, keeps }
+import ./shelf { Hatchling, Shelf, adds_only, keeps }
 import ./shell { has_not_healed }
 import ./ticker { Ticker }
 
@@ -23,6 +23,7 @@ pub type App {
   claim @shows_shelf or @game.stage != :hatched
   claim @selected == 0 or @selected < @shelf.hatchlings.size
   claim every method { keeps(old @shelf, @shelf) }
+  claim every method except [act] { @shelf.hatchlings == old @shelf.hatchlings }
   claim every method except [act, mark_first_saved] { @unsaved == old @unsaved }
   // Only a move or the clock changes a game, so pausing, browsing and saving can't heal its shell.
   claim every method except [start_egg, act, keep_time] { identical(@game, old @game) }
@@ -53,10 +54,10 @@ pub fn App.act(edit self, action: Action, now: Moment) {
   claim if @game.stage is :hatched {
     @unsaved.last() is some(newest)
       and newest.is_from(@game)
-      and @shelf.hatchlings.has(newest)
+      and adds_only(old @shelf, @shelf, newest)
       and @unsaved == old @unsaved + [newest]
   } else {
-    @unsaved == old @unsaved
+    @unsaved == old @unsaved and @shelf.hatchlings == old @shelf.hatchlings
   }
 
   @game.act(action)

@@ -42,11 +42,19 @@ pub spec fn keeps(before: Shelf, after: Shelf) -> Bool {
     and every i, hatchling in before.hatchlings { after.hatchlings[i] == hatchling }
 }
 
+// This chick is on the shelf now, and no other has come or gone.
+pub spec fn adds_only(before: Shelf, after: Shelf, hatchling: Hatchling) -> Bool {
+  added = if before.hatchlings.has(hatchling) { 0 } else { 1 }
+  keeps(before, after)
+    and after.hatchlings.has(hatchling)
+    and after.hatchlings.size == before.hatchlings.size + added
+}
+
 pub fn Shelf.new() -> Shelf { Shelf {} }
 
 // A save that seemed to fail may have worked, so adding a chick again does nothing.
 pub fn Shelf.add(edit self, hatchling: Hatchling) {
-  claim @hatchlings.has(hatchling)
+  claim adds_only(old self, self, hatchling)
 
   @hatchlings.push_unique(hatchling)
 }
@@ -94,11 +102,14 @@ pub fn save(path: Path, hatchling: Hatchling) {
 fn with_added(contents: [u8]?, hatchling: Hatchling) -> List<u8> {
   claim if succeeds {
     bytes.try_decode<Shelf>(result) is some(after)
-      and after.hatchlings.has(hatchling)
       and if contents is some(saved) {
-        bytes.try_decode<Shelf>(saved) is some(before) and keeps(before, after)
+        bytes.try_decode<Shelf>(saved) is some(before) and adds_only(before, after, hatchling)
+      } else {
+        after.hatchlings == [hatchling]
       }
   }
+
+  claim fails == (contents is some(saved) and bytes.try_decode<Shelf>(saved) is none)
 
   var shelf = decode(contents)
   shelf.add(hatchling)

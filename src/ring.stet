@@ -27,6 +27,25 @@ pub spec fn seam_crossings(spots: [Spot]) -> Int {
   seam_crossings(spots[..last]) + if spans_seam(spots[last - 1], spots[last]) { 1 } else { 0 }
 }
 
+// A check on `is_ring` itself: no loop counts that leaves a side of the egg untouched.
+pub proof fn a_ring_visits_every_column(spots: [Spot], column: grid.Column) {
+  require is_ring(spots)
+
+  claim any spot in spots { spot.column == column }
+
+  if every spot in spots { spot.column != column } { only_the_seam_leads_past(spots, column) }
+}
+
+// A trail that avoids a column changes sides of it only by crossing the seam.
+proof fn only_the_seam_leads_past(spots: [Spot], column: grid.Column) {
+  require is_trail(spots) and spots[0].column == 0
+  require every spot in spots { spot.column != column }
+
+  claim (spots[spots.size - 1].column > column) == (seam_crossings(spots) % 2 == 1)
+
+  if spots.size > 1 { only_the_seam_leads_past(spots[..spots.size - 1], column) }
+}
+
 // The first spot isn't counted, since a ring ends with it too.
 pub spec fn hold_along(shell: Shell, spots: [Spot]) -> Int {
   claim result >= 0

@@ -26,7 +26,7 @@ It needs a terminal of at least 80 by 24. The map can be read without color, but
 - **You needn't cut it all.** Once the bridges hold less than your best push, push on the green. Under 25 seconds is a good time.
 
 ## What's proved
-These are about moves, ticks and saves that finish. That none of them panics or runs forever is only tested.
+No move or tick runs forever. The rest is about moves, ticks and saves that finish. That none of them panics, and that a save comes to an end, are only tested.
 
 - **The cap.** A push takes it off exactly when the chick is able to push, and some ring around the egg is either cracked all the way or has bridges weaker than that push. This covers rings of every shape, including those that cross the seam at a corner or double back over it, but never a loop that misses a column of the map. No other move, and no passing of time, takes the cap off.
 - **The advice to push.** On the pulse's crest, once the clock has started, the advice is "The cap is loose" exactly when a push would take it off. Drawing that line is only tested.

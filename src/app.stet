@@ -44,6 +44,8 @@ pub fn App.start_egg(edit self, seed: Int) {
 pub fn App.act(edit self, action: Action, now: Moment) {
   require @game.stage is not :hatched
 
+  claim terminates
+
   // The game's rules hold for the move that the player made.
   claim (@game.stage == :hatched) == (old @game).is_opened_by(action)
   claim @game.stage != :waiting and @game.time == old @game.time and @game.seed == old @game.seed
@@ -83,6 +85,7 @@ spec fn App.time_played(self) -> Duration { @game.time + @ticker.into_tick }
 
 // Counts the time up to `now`. `is_playing` says whether the time after that will count.
 pub fn App.keep_time(edit self, now: Duration, is_playing: Bool) {
+  claim terminates
   claim @ticker.read_at == now and @ticker.is_running == is_playing
   claim @game.stage == old @game.stage and @game.shell == old @game.shell
 

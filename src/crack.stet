@@ -12,6 +12,7 @@ const straight_odds = 2.0
 // Strikes one cell. Any force that's left after cracking it, or after opening a hole if it was
 // cracked already, is shared between two cracks that run to the left and to the right.
 pub fn strike(edit shell: Shell, edit rng: Rng, spot: Spot, force: Size) {
+  claim terminates
   claim has_not_healed(old shell, shell)
   claim shell.at(spot).uncut == max((old shell).at(spot).uncut - force, 0)
 
@@ -33,6 +34,8 @@ fn run(edit shell: Shell, edit rng: Rng, from: Spot, right: i8, force: Size) {
 
   var tip = from, spare = force
   while spare > 0 {
+    decreases spare
+
     ahead = [i8(-1), 0, 1].filter_map(down => tip.moved(right, down))
     if ahead.any(spot => shell.at(spot).is_cracked()) { return }
 

@@ -78,6 +78,7 @@ pub spec fn is_weakest_ring(shell: Shell, ring: Trail) -> Bool {
 }
 
 pub fn weakest(shell: Shell) -> Trail {
+  claim terminates
   claim is_weakest_ring(shell, result)
 
   var best = weakest_through(shell, Spot { column: 0, row: 0 })
@@ -167,6 +168,20 @@ spec fn is_settled(shell: Shell, trails: Map<Place, Trail>, from: Place) -> Bool
   }
 }
 
+const place_count = 2 * grid.columns * rows
+
+spec fn Place.number(self) -> Int {
+  2 * (@spot.column * rows + @spot.row) + if @is_across { 1 } else { 0 }
+}
+
+spec fn Search.total_hold(self) -> Int { @trails.values().sum(trail => max(trail.hold, 0)) }
+
+// The search has reached a new place, or found a weaker trail. Neither can go on forever.
+spec fn Search.improves_on(self, before: Search) -> Bool {
+  @trails.size > before.trails.size
+    or (@trails.size == before.trails.size and @total_hold() < before.total_hold())
+}
+
 // Tries each step from this place. Any place whose trail improves has to wait for its own turn.
 fn Search.step_from(edit self, shell: Shell, start: Spot, from: Place) {
   proved require are_trails_from(shell, @trails, start) and @trails.has(from)
@@ -178,11 +193,13 @@ fn Search.step_from(edit self, shell: Shell, start: Spot, from: Place) {
   claim are_trails_from(shell, @trails, start)
   claim every place in @waiting { @trails.has(place) }
   claim every place: Place { @waiting.has(place) or is_settled(shell, @trails, place) }
+  claim identical(self, old self) or @improves_on(old self)
 
   trail = @trails[from]
   neighbors = from.neighbors()
   for done, to in neighbors {
     invariant are_trails_from(shell, @trails, start)
+    invariant identical(self, old self) or @improves_on(old self)
     invariant every place: Place {
       if (old @trails).has(place) { reaches(@trails, place, (old @trails)[place].hold) }
     }
@@ -232,8 +249,12 @@ fn weakest_through(shell: Shell, start: Spot) -> Trail {
       search.waiting.has(place) or is_settled(shell, search.trails, place)
     }
 
+    invariant search.trails.size <= place_count
+    decreases (place_count - search.trails.size, search.total_hold(), search.waiting.size)
+
     from = search.waiting.remove(0)
     search.step_from(shell, start, from)
+    proof pigeonhole_in_range(search.trails.keys(), place => place.number(), 0, place_count)
   }
 
   end = Place { spot: start, is_across: true }

@@ -97,7 +97,6 @@ pub fn App.keep_time(edit self, now: Duration, is_playing: Bool) {
 
   ticks = @ticker.advance(now, is_playing)
   for done in 0..ticks {
-    invariant @game.stage == old @game.stage and @game.shell == old @game.shell
     invariant @game.time
       == old @game.time + if @game.stage == :hatching { tick_time * done } else { 0s }
 

@@ -5,6 +5,7 @@
 - Can a chick die? The spec doesn't say. Here it can't: with no breath left it dozes, which costs time.
 - Does a closed ring end the game by itself? Here it doesn't. The chick still has to push, though any push will do.
 - Do the earlier chicks include those of earlier runs? Here they do, so the shelf is kept in a file.
+- Should the game refuse to start if the folder of `--shelf FILE` doesn't exist? Here it starts with an empty shelf and says "Not saved yet" at the first hatching. That run's chicks are lost unless the folder is made before quitting.
 
 ## Rules that must always hold
 1. The cap comes off only when I push, and only if connected cracks circle the egg or the uncut bridges are weaker than my push.
@@ -21,6 +22,7 @@
 - A push that fails costs strength and breath, and doesn't damage the shell.
 - An effort that the chick hasn't the strength for does nothing and costs nothing. Turning is a small effort, and aiming is free.
 - A peck's spare force is split between the two directions. A crack that meets another stops, and its share is lost.
+- A peck on a crack opens a hole only if its force is 5 or more. A weaker one is wasted.
 - Every egg has the same amount of thin and thick shell, though some have easier routes than others.
 - Bridges are marked only once 18 or fewer are left, so that the marks don't give away the best route.
 - "Best push" is the force that a push would have on the crest, at the chick's present strength. Like the peck's force, it's 0 while the chick is too tired for that effort, or dozing.

@@ -46,4 +46,4 @@ No move or tick runs forever. The rest is about moves, ticks and saves that fini
 - The advice on how to hatch quickly. Test players check that timing, resting, holes, an early push, the middle row and the spacing of pecks each save time. They're simple players, and a person may find a better route.
 - The keys and the screens, including the map's cracks and bridges, the green beak, the gauges, and the shelf's shells and snapped bridges.
 - Whole runs with two chicks, with a save that fails and is tried again, and with another copy saving too.
-- Writing the file, including on a full or failing disk, in a power cut and with several saves at once. A file that's cut short is refused.
+- Writing the file, including on a full or failing disk, in a power cut and with several saves at once. A file that's cut short is refused. One with a wrong byte is refused or still has every chick, but there's no checksum, so a time or a cell may have changed.

@@ -139,6 +139,35 @@ test "every earlier chick is loaded, from under XDG_DATA_HOME if that's set" {
   expect main() == 0 and last_screen().contains("chick 3 of 3")
 }
 
+// The built program wrote this file, so it shows whether a player's shelf can still be read.
+const three_chicks: [u8] = embed "samples/three_chicks.shelf"
+
+test "a real shelf file is shown" {
+  run_as_written()
+  Fs.files["shelf"] = copy three_chicks
+  Stdin.after(10ms, "s")
+  Stdin.after(20ms, "q")
+  expect main() == 0
+  expect last_screen().contains("Pip 0:15.60*    Dot 0:16.80   Hazel 0:18.00")
+  expect last_screen().contains("Egg 2,") and last_screen().count("()") == 3
+}
+
+test "a shelf file with a wrong byte is refused, or still has every chick" (at: u16, byte: u8) {
+  run_as_written()
+  var damaged = copy three_chicks
+  damaged[at % damaged.size] = byte
+  Fs.files["shelf"] = damaged
+  Stdin.after(10ms, "shh")
+  Stdin.after(20ms, "q")
+  if main() == 0 {
+    expect last_screen().contains("chick 1 of 3") and Log.lines.is_empty()
+  } else {
+    expect Log.lines.any(line => line.contains("can't read the shelf"))
+  }
+
+  expect Fs.files["shelf"] == damaged
+}
+
 test "each run has a different egg unless one is chosen" {
   run_as_written()
   Env.arguments = ["--shelf", "shelf"]

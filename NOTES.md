@@ -28,7 +28,7 @@
 - "Best push" is the force that a push would have on the crest, at the chick's present strength. Like the peck's force, it's 0 while the chick is too tired for that effort, or dozing.
 - On the shelf, every bridge that the push snapped has an xx, and nothing else does.
 - Time is counted in ticks of 50 ms, from the first move. It stops on the shelf, while the terminal is too small and while Ctrl-Z has suspended the program. The part of a tick that was played before a pause counts after it.
-- Nothing else stops the clock or the chick. A slow terminal just shows fewer frames, and time spent stopped by another program's signal counts.
+- A slow terminal doesn't slow the clock or the chick, and just shows fewer frames. Time spent stopped by another program's signal counts too.
 - Of two equal times, the earlier chick has the star.
 - Quitting, or starting another egg, abandons an unfinished one without asking.
 - A failed save is shown, and tried again at the next hatching and on quitting. If it still fails, the program exits with 1.

@@ -31,7 +31,7 @@ No move or tick runs forever. The rest is about moves, ticks and saves that fini
 - **The cap.** A push takes it off exactly when the chick is able to push, and some ring around the egg is either cracked all the way or has bridges weaker than that push. This covers rings of every shape, including those that cross the seam at a corner or double back over it, but never a loop that misses a column of the map. No other move, and no passing of time, takes the cap off.
 - **The advice to push.** On the pulse's crest, once the clock has started, the advice is "The cap is loose" exactly when a push would take it off. Drawing that line is only tested.
 - **The shell.** No move and no passing of time heals a cell or closes a hole, and only a peck does damage. Opening, browsing and closing the shelf leave the game just as it was.
-- **Efforts.** A turn, a peck or a push costs its strength, and aiming doesn't change the chick's body. An effort that's beyond the chick leaves it and the shell as they were. A peck cuts its cell as deep as its gauge says, and on the crest a push breaks any bridges that hold less than the "best push". Drawing those numbers is only tested.
+- **Efforts.** A turn, a peck or a push costs its strength, and aiming doesn't change the chick's body. An effort that's beyond the chick leaves it and the shell as they were. A peck cuts its cell as deep as its gauge says, and on the crest a push breaks any bridges that hold less than the "best push". Drawing those numbers, and that each key makes just its own move, are only tested.
 - **A way out.** However a game has been played, resting makes the chick fit to push, and there are moves that hatch it. src/way_out.stet has them.
 - **The score.** The first move starts the clock, each tick after it adds 50 ms, and moves add nothing. A pause adds nothing, and all the time between pauses counts, however short it is and however late the program reads its clock. Once the chick is out, its time and its shell don't change. Telling when the game is paused, and that the chick lives through every tick, are only tested.
 - **The shelf.** A chick that hatches goes on it once, with its own egg, time and shell, and no other comes or goes during a run. The chick waits to be saved until a save of it has succeeded, and however the game ends, short of a crash or a kill, there's one more try. The bytes that a save produces read back with every earlier chick in its place, the new one and no other. Nothing else writes a file. Getting those bytes into the file, and loading it at the start, are only tested.

@@ -1,4 +1,5 @@
 // These tests run the real main on a fake terminal. Time is simulated, so waiting takes no time.
+import file_details
 import sockets { FakeSignals }
 import system { FakeDisk, FakeEnv, FakeLog, FakeStdin, FakeStdout }
 import tasks
@@ -291,4 +292,35 @@ test "the game doesn't start on a file that isn't a shelf" {
   Fs.files["shelf"] = copy "shopping list".bytes
   expect main() == 1 and Fs.files["shelf"] == "shopping list"
   expect Log.lines.any(line => line.contains("can't read the shelf"))
+}
+
+// Expects main to exit with 1 at once, without drawing anything. Returns what it said.
+fn refusal() -> Text {
+  Stdin.after(2s, "q")  // A game that starts by mistake has to end too.
+  started_at = Clock.monotonic()
+  expect main() == 1 and Stdout.out.is_empty()
+  expect Clock.monotonic() - started_at < 1s
+  Log.lines.join("\n")
+}
+
+test "the game doesn't start if the shelf's folder doesn't exist, and makes nothing" {
+  run_as_written()
+  path = each("no/such/shelf", "new/")
+  Env.arguments = ["--seed", "3", "--shelf", path]
+  expect refusal().contains(path) and io.list_names(".").is_empty()
+}
+
+test "the game doesn't start on a link into a folder that doesn't exist" {
+  run_as_written()
+  file_details.make_symlink("gone/shelf", "link")
+  Env.arguments = ["--shelf", "link"]
+  expect refusal().contains("link") and io.list_names(".") == ["link"]
+  expect file_details.link_target("link") == "gone/shelf"
+}
+
+test "the game doesn't start if it may not write in the new shelf's folder" {
+  run_as_written()
+  file_details.make_folder("locked", 0o555)
+  Env.arguments = ["--shelf", "locked/shelf"]
+  expect refusal().contains("locked/shelf") and io.list_names("locked").is_empty()
 }

@@ -27,6 +27,9 @@ claim before App.mark_first_saved(app) {
   any shelf.save(_, saved) returned _ { app.unsaved.first() == saved }
 }
 
+// The game starts only once it has read a shelf's file at the path where it will save.
+claim before run_on_screen(path, _) { shelf.load(path) returned _ }
+
 claim never uses files except [files.read, io.make_folders, shelf.save]
 
 fn shelf_path(options: Options) -> Path {

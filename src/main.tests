@@ -324,3 +324,24 @@ test "the game doesn't start if it may not write in the new shelf's folder" {
   Env.arguments = ["--shelf", "locked/shelf"]
   expect refusal().contains("locked/shelf") and io.list_names("locked").is_empty()
 }
+
+test "wherever a new shelf is put, the game starts just if a chick can be saved there" {
+  run_as_written()
+  file_details.make_folder("open", 0o755)
+  file_details.make_folder("locked", 0o555)
+  Fs.files["file"] = []
+  folder = each("", "open/", "locked/", "file/", "gone/", "open/gone/", "gone/../", "open/../")
+  var path = folder + each("new", "new/", "new/.")
+  if each(false, true) {
+    file_details.make_symlink(system.any_path(path), "link")
+    path = "link"
+  }
+
+  Env.arguments = ["--shelf", path]
+  Stdin.after(10ms, "q")
+  has_started = main() == 0
+  var is_saved = true
+  shelf.save(system.any_path(path), players.hatchling(9s)) catch _ { is_saved = false }
+  expect has_started == is_saved
+  expect not io.exists("gone") and not io.exists("open/gone")
+}

@@ -84,6 +84,8 @@ fn decode(contents: [u8]?) -> Shelf {
 }
 
 pub fn load(path: Path) -> Shelf {
+  claim if succeeds { io.read(path) returned _ }
+
   contents = io.read(path) catch io.Error { reason: :missing, .. } { return Shelf.new() }
   decode(contents)
 }

@@ -28,9 +28,9 @@ claim before App.mark_first_saved(app) {
 }
 
 // The game starts only once it has read a shelf's file at the path where it will save.
-claim before run_on_screen(path, _) { shelf.load(path) returned _ }
+claim before run_on_screen(path, _) { shelf.open(path) returned _ }
 
-claim never uses files except [files.read, io.make_folders, shelf.save]
+claim never uses files except [files.read, io.make_folders, shelf.make_if_missing, shelf.save]
 
 fn shelf_path(options: Options) -> Path {
   if options.shelf is some(file) { return file.path() }
@@ -90,8 +90,11 @@ fn main() -> u8 {
     return io.report(1, "out-of-the-egg: there's nowhere to keep the shelf: {e}")
   }
 
-  earlier = shelf.load(path) catch e {
-    return io.report(1, "out-of-the-egg: can't read the shelf: {e}")
+  earlier = shelf.open(path) catch e {
+    return match e {
+      shelf.CannotMake(why) => io.report(1, "out-of-the-egg: {path}: can't make the shelf: {why}")
+      else => io.report(1, "out-of-the-egg: can't read the shelf: {e}")
+    }
   }
 
   var app = App.new(options.seed else view.random_seed(), earlier)

@@ -67,9 +67,15 @@ fn last_screen() -> Text {
   pane.frame(0).text()
 }
 
+// Making a shelf takes a few milliseconds, which would delay the key, so that's done beforehand.
+fn start_clock_at_5ms() {
+  shelf.make_if_missing("shelf")
+  Stdin.after(5ms, "k")
+}
+
 test "opening the shelf every 20 ms doesn't stop the clock between times" {
   run_as_written()
-  Stdin.after(5ms, "k")
+  start_clock_at_5ms()
   for count in 1..=200 { Stdin.after(5ms + 20ms * count, "s") }
 
   // The last of those keys closes the shelf, at just after 4 seconds.
@@ -80,7 +86,7 @@ test "opening the shelf every 20 ms doesn't stop the clock between times" {
 
 test "the clock starts again, with no key, once the terminal is large enough" {
   run_as_written()
-  Stdin.after(5ms, "k")
+  start_clock_at_5ms()
   for (time, columns) in [(1030ms, 79), (5s, 80)] {
     Terminal.after(time, columns, 24)
     Signals.after(time, :winch)
@@ -93,7 +99,7 @@ test "the clock starts again, with no key, once the terminal is large enough" {
 
 test "the clock stops while Ctrl-Z has suspended the program" {
   run_as_written()
-  Stdin.after(5ms, "k")
+  start_clock_at_5ms()
   Stdin.after(1030ms, "\x1a")
   Signals.after(1830ms, :cont)
   Stdin.after(2830ms, "q")
@@ -185,6 +191,7 @@ test "each run has a different egg unless one is chosen" {
 
 test "a save that fails is shown, and tried again at the end" {
   run_as_written()
+  shelf.make_if_missing("shelf")
   Fs.failing_changes = [0]
   time = type_a_hatching()
   Stdin.after(1m, "q")
@@ -234,6 +241,7 @@ test "a save that fails is tried again at the next hatching" {
   set_time_limit(120s)
   run_as_written()
   (first, second) = type_two_hatchings()
+  shelf.make_if_missing("shelf")
   Fs.free_bytes = 0
   exit_code = run_beside(() => {
     _ = tasks.sleep(1m)
@@ -256,6 +264,7 @@ test "all the chicks whose saves failed are saved at the end, however it comes" 
   if departure is :ctrl_c { Stdin.after(150s, "\x03") }
   if departure is :signal { Signals.after(150s, each(:hup, :term)) }
 
+  shelf.make_if_missing("shelf")
   Fs.free_bytes = 0
   _ = run_beside(() => {
     _ = tasks.sleep(2m)
@@ -281,6 +290,7 @@ test "a chick that another copy saves during the game is kept" {
 
 test "a shell that can't be saved at all is reported" {
   run_as_written()
+  shelf.make_if_missing("shelf")
   Fs.free_bytes = 0
   _ = type_a_hatching()
   Stdin.after(1m, "q")
@@ -344,4 +354,50 @@ test "wherever a new shelf is put, the game starts just if a chick can be saved 
   shelf.save(system.any_path(path), players.hatchling(9s)) catch _ { is_saved = false }
   expect has_started == is_saved
   expect not io.exists("gone") and not io.exists("open/gone")
+}
+
+test "the game doesn't start if there's no room for a new shelf" {
+  run_as_written()
+  Fs.free_bytes = 0
+  expect refusal().contains("shelf: can't make the shelf") and io.list_names(".").is_empty()
+}
+
+// Starts the game, looks at the shelf and quits. Returns what was shown.
+fn look_at_shelf() -> Text {
+  Stdout.out = []
+  Stdin.after(1s, "s")
+  Stdin.after(2s, "q")
+  expect main() == 0
+  last_screen()
+}
+
+test "a new shelf has no chicks, and then keeps the first, even through a link to a new name" {
+  run_as_written()
+  io.make_folders("open")
+  is_link = each(false, true)
+  if is_link { file_details.make_symlink("open/new", "shelf") }
+  for _ in 0..2 { expect look_at_shelf().contains("No chick has hatched yet.") }
+
+  time = type_a_hatching()
+  Stdin.after(1m, "q")
+  expect main() == 0 and look_at_shelf().contains("chick 1 of 1")
+  expect saved_times(if is_link { "open/new" } else { "shelf" }) == [time]
+}
+
+test "a read-only shelf starts the game, and isn't written, even in a read-only folder" {
+  run_as_written()
+  Fs.files["kept/old"] = copy three_chicks
+  file_details.chmod("kept/old", 0o444)
+  file_details.chmod("kept", each(0o755, 0o555))
+  Env.arguments = ["--shelf", "kept/old"]
+  changes = Fs.changes_tried
+  expect look_at_shelf().contains("chick 3 of 3")
+  expect Fs.files["kept/old"] == three_chicks and Fs.changes_tried == changes
+}
+
+test "a chick that another copy saves just after this one has found no file is kept" {
+  run_as_written()
+  shelf.save("shelf", players.hatchling(90s))
+  Fs.read.answer_next(:failed(:missing))
+  expect look_at_shelf().contains("chick 1 of 1") and saved_times() == [90s]
 }

@@ -1,6 +1,7 @@
 // The shells of the chicks that have hatched, and the file that keeps them.
 import bytes { Bytes }
 import io
+import system
 import ./game { Game }
 import ./grid { Row, columns }
 import ./shell { Shell }
@@ -86,12 +87,49 @@ fn decode(contents: [u8]?) -> Shelf {
 pub fn load(path: Path) -> Shelf {
   claim if succeeds { io.read(path) returned _ }
 
-  contents = io.read(path) catch io.Error { reason: :missing, .. } { return Shelf.new() }
-  decode(contents)
+  decode(io.read(path))
 }
 
-// How long a save waits for another copy of the game to finish its own.
+// Reads the shelf, and first makes an empty one if there's none, which shows that it can be kept.
+pub fn open(path: Path) -> Shelf {
+  claim if succeeds { load(path) returned result }
+
+  load(path) catch io.Error { reason: :missing, .. } {
+    make_if_missing(path) catch e { fail CannotMake { reason: e.reason } }
+    load(path)
+  }
+}
+
+pub data CannotMake { reason: system.FsError }
+
+pub CannotMake is Shown {
+  fn text(self) -> LogLine {
+    match @reason {
+      :missing => "its folder doesn't exist"
+      :invalid => "a file can't have that name"
+      else => "{@reason}"
+    }
+  }
+}
+
+// How long a write waits for another copy of the game to finish its own.
 const turn_wait = 2s
+
+// Another copy may have saved a chick since the file was found missing, so this takes its turn and
+// looks again. Unlike `io.save_new`, that also follows a link to a new name.
+pub fn make_if_missing(path: Path) {
+  claim never uses files except [io.update]
+
+  io.update(path, wait: turn_wait, contents => {
+    claim if contents is some(saved) {
+      result == saved
+    } else {
+      bytes.try_decode<Shelf>(result) is some(made) and made.hatchlings.is_empty()
+    }
+
+    if contents is some(saved) { copy saved } else { bytes.encode(Shelf.new()) }
+  })
+}
 
 // Adds to what the file holds now, which another copy of the game may have added to.
 pub fn save(path: Path, hatchling: Hatchling) {

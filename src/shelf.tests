@@ -18,7 +18,7 @@ test "a shell breaks along its weakest ring, and is the same when it's read back
 }
 
 test "a chick that's saved twice is on the shelf once" {
-  expect saved_times().is_empty()
+  expect open("shelf").hatchlings.is_empty()
   for time in [30s, 20s, 30s] { save("shelf", hatchling(time)) }
   expect saved_times() == [30s, 20s]
 }
@@ -32,7 +32,7 @@ test "the earlier of two equal times keeps the record" {
 
 test "a file that isn't a shelf is left alone" {
   Fs.files["shelf"] = copy "shopping list".bytes
-  expect load("shelf") fails Unreadable {}
+  expect open("shelf") fails Unreadable {}
   expect save("shelf", hatchling(9s)) fails Unreadable {}
   expect Fs.files["shelf"] == "shopping list"
 }
@@ -46,7 +46,7 @@ test "a file that's cut short isn't taken for a shelf with fewer chicks" {
 test "a shelf that can't be opened isn't taken for an empty one" {
   save("shelf", hatchling(30s))
   Fs.denied = ["shelf"]
-  expect load("shelf") fails io.Error { reason: :denied, .. }
+  expect open("shelf") fails io.Error { reason: :denied, .. }
 }
 
 test "whichever call fails, a save loses no chick, and it succeeds only if the new one is safe" {
@@ -72,4 +72,30 @@ test "a power cut during a save loses no earlier chick" {
   save("shelf", hatchling(20s)) catch _ {}
   Disk.restart(each(0..10))
   expect saved_times() == [30s] or saved_times() == [30s, 20s]
+}
+
+test "games that start while another saves on a new shelf all start, and its chick is kept" {
+  simulate(only: [], () => {
+    _ = tasks.all(() => open("shelf"), () => save("shelf", hatchling(9s)), () => open("shelf"))
+  })
+
+  expect saved_times() == [9s]
+}
+
+test "whichever call fails, opening loses no chick, and succeeds only with what the file holds" {
+  times: List<Duration> = each([], [30s])
+  for time in times { save("shelf", hatchling(time)) }
+  Fs.failing_calls = [each(0..40)]
+  opened: Shelf? = open("shelf") catch _ { none }
+  Fs.failing_calls = []
+  if opened is some(shelf) { expect shelf == load("shelf") }
+  _ = open("shelf")
+  expect saved_times() == times
+}
+
+test "a power cut while a new shelf is made doesn't leave a damaged one" {
+  Disk.power_loss_after = each(0..10)
+  _ = open("shelf") catch _ { Shelf.new() }
+  Disk.restart(each(0..10))
+  expect open("shelf").hatchlings.is_empty()
 }

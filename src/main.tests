@@ -401,3 +401,23 @@ test "a chick that another copy saves just after this one has found no file is k
   Fs.read.answer_next(:failed(:missing))
   expect look_at_shelf().contains("chick 1 of 1") and saved_times() == [90s]
 }
+
+const default_shelf = "/data/out-of-the-egg/shelf"
+
+fn use_default_shelf() {
+  Env.arguments = []
+  Env.vars["XDG_DATA_HOME"] = "/data"
+}
+
+test "a damaged default shelf is named, with what to do about it" {
+  run_as_written()
+  use_default_shelf()
+  Fs.files[default_shelf] = copy "shopping list".bytes
+  message = refusal()
+  expect message.contains(default_shelf)
+  expect message.contains("aside") and message.contains("--shelf FILE")
+  expect Fs.files[default_shelf] == "shopping list"
+
+  io.rename(default_shelf, "aside")
+  expect look_at_shelf().contains("No chick has hatched yet.")
+}

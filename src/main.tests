@@ -421,3 +421,49 @@ test "a damaged default shelf is named, with what to do about it" {
   io.rename(default_shelf, "aside")
   expect look_at_shelf().contains("No chick has hatched yet.")
 }
+
+type Obstacle =
+  | damaged_file
+  | empty_file
+  | unreadable_file
+  | folder
+  | link_to_itself
+  | link_into_nothing
+  | locked_folder
+  | file_for_folder
+  | full_disk
+
+fn put_obstacle(obstacle: Obstacle, folder: Path) {
+  path: Path = "{folder}/shelf"
+  io.make_folders(folder)
+  match obstacle {
+    :damaged_file => io.save(path, three_chicks[1..])
+    :empty_file => io.save(path, [])
+    :unreadable_file => {
+      io.save(path, three_chicks)
+      file_details.chmod(path, 0o200)
+    }
+    :folder => io.make_folders(path)
+    :link_to_itself => file_details.make_symlink("shelf", path)
+    :link_into_nothing => file_details.make_symlink("gone/shelf", path)
+    :locked_folder => file_details.chmod(folder, 0o555)
+    :file_for_folder => {
+      io.remove(folder)
+      io.save(folder, "shopping list")
+    }
+    :full_disk => Fs.free_bytes = 0
+  }
+}
+
+test "every refusal gives the shelf's whole path, and leaves what's there as it was" {
+  run_as_written()
+  data_home = each("/data", "/Ann's \"données\"", "/long".repeat(210))
+  path = "{data_home}/out-of-the-egg/shelf"
+  Env.vars["XDG_DATA_HOME"] = data_home
+  Env.arguments = each([], ["--shelf", path])
+  put_obstacle(each(Obstacle.all), system.any_path("{data_home}/out-of-the-egg"))
+  look = (io.stat_no_follow(system.any_path(path)) catch _ { none }, copy Fs.files)
+
+  expect refusal().contains(path)
+  expect look == (io.stat_no_follow(system.any_path(path)) catch _ { none }, Fs.files)
+}

@@ -8,6 +8,7 @@ import settings
 import terminal
 import extra/term_ui as ui
 import ./app { App }
+import ./refusal { Refusal }
 import ./shelf
 import ./view
 
@@ -37,8 +38,12 @@ fn shelf_path(options: Options) -> Path {
   folder = settings.path("XDG_DATA_HOME/out-of-the-egg")
     else settings.path("HOME/.local/share/out-of-the-egg")
     else fail settings.invalid("HOME", "it isn't set, so pass --shelf FILE")
-  io.make_folders(folder)
-  "{folder}/shelf"
+  path: Path = "{folder}/shelf"
+  io.make_folders(folder) catch e {
+    fail Refusal { path, problem: :cannot_make_folder(e.reason) }
+  }
+
+  path
 }
 
 fn save_new_shells(path: Path, edit app: App) {
@@ -90,12 +95,7 @@ fn main() -> u8 {
     return io.report(1, "out-of-the-egg: there's nowhere to keep the shelf: {e}")
   }
 
-  earlier = shelf.open(path) catch e {
-    return match e {
-      shelf.CannotMake(why) => io.report(1, "out-of-the-egg: {path}: can't make the shelf: {why}")
-      else => io.report(1, "out-of-the-egg: can't read the shelf: {e}")
-    }
-  }
+  earlier = shelf.open(path) catch e { return io.report(1, "out-of-the-egg: {e}") }
 
   var app = App.new(options.seed else view.random_seed(), earlier)
   exit_code = exit_code_for(run_on_screen(path, edit app)) catch e {

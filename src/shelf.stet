@@ -1,9 +1,9 @@
 // The shells of the chicks that have hatched, and the file that keeps them.
 import bytes { Bytes }
 import io
-import system
 import ./game { Game }
 import ./grid { Row, columns }
+import ./refusal { Problem, Refusal }
 import ./shell { Shell }
 
 // `rim` has the row at which the cap came away in each column. `hatched_at` tells two chicks apart
@@ -91,24 +91,25 @@ pub fn load(path: Path) -> Shelf {
 }
 
 // Reads the shelf, and first makes an empty one if there's none, which shows that it can be kept.
-pub fn open(path: Path) -> Shelf {
+pub fn open(path: Path) -> Shelf fails Refusal {
   claim if succeeds { load(path) returned result }
 
-  load(path) catch io.Error { reason: :missing, .. } {
-    make_if_missing(path) catch e { fail CannotMake { reason: e.reason } }
-    load(path)
+  load_or_refuse(path) catch Refusal { problem: :cannot_read(:missing), .. } {
+    make_if_missing(path) catch e { fail Refusal { path, problem: :cannot_make(e.reason) } }
+    load_or_refuse(path)
   }
 }
 
-pub data CannotMake { reason: system.FsError }
+fn load_or_refuse(path: Path) -> Shelf {
+  claim if succeeds { load(path) returned result }
 
-pub CannotMake is Shown {
-  fn text(self) -> LogLine {
-    match @reason {
-      :missing => "its folder doesn't exist"
-      :invalid => "a file can't have that name"
-      else => "{@reason}"
+  load(path) catch e {
+    problem: Problem = match e {
+      Unreadable(_) => :damaged
+      io.Error(error) => :cannot_read(error.reason)
     }
+
+    fail Refusal { path, problem }
   }
 }
 

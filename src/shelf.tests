@@ -32,7 +32,7 @@ test "the earlier of two equal times keeps the record" {
 
 test "a file that isn't a shelf is left alone" {
   Fs.files["shelf"] = copy "shopping list".bytes
-  expect open("shelf") fails Unreadable {}
+  expect open("shelf") fails Refusal { problem: :damaged, .. }
   expect save("shelf", hatchling(9s)) fails Unreadable {}
   expect Fs.files["shelf"] == "shopping list"
 }
@@ -46,7 +46,7 @@ test "a file that's cut short isn't taken for a shelf with fewer chicks" {
 test "a shelf that can't be opened isn't taken for an empty one" {
   save("shelf", hatchling(30s))
   Fs.denied = ["shelf"]
-  expect open("shelf") fails io.Error { reason: :denied, .. }
+  expect open("shelf") fails Refusal { problem: :cannot_read(:denied), .. }
 }
 
 test "whichever call fails, a save loses no chick, and it succeeds only if the new one is safe" {

@@ -1,0 +1,31 @@
+// Why the game won't start on a shelf, and how the player is told.
+import system { FsError }
+
+pub data Refusal { path: Path, problem: Problem }
+
+pub type Problem =
+  | damaged
+  | cannot_read(FsError)
+  | cannot_make(FsError)
+  | cannot_make_folder(FsError)
+
+// A quoted path would be escaped and cut short, and the player may need to copy it.
+pub Refusal is Shown {
+  fn text(self) -> LogLine {
+    "{system.unquoted_line(@path.display())}: {describe(@problem)}"
+  }
+}
+
+fn describe(problem: Problem) -> LogLine {
+  match problem {
+    :damaged => "can't read the shelf: its file is damaged, or holds something else. {way_around}"
+    :cannot_read(reason) => "can't read the shelf: {reason}"
+    :cannot_make(:missing) => "can't make the shelf: its folder doesn't exist"
+    :cannot_make(:invalid) => "can't make the shelf: a file can't have that name"
+    :cannot_make(reason) => "can't make the shelf: {reason}"
+    :cannot_make_folder(reason) => "can't make its folder: {reason}"
+  }
+}
+
+const way_around: LogLine =
+  "Move it aside to start an empty shelf, or choose another with --shelf FILE."

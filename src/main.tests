@@ -455,7 +455,7 @@ fn put_obstacle(obstacle: Obstacle, folder: Path) {
   }
 }
 
-test "every refusal gives the shelf's whole path, and leaves what's there as it was" {
+test "every refusal gives the shelf's whole path and a way to play, and changes nothing there" {
   run_as_written()
   data_home = each("/data", "/Ann's \"données\"", "/long".repeat(210))
   path = "{data_home}/out-of-the-egg/shelf"
@@ -464,6 +464,7 @@ test "every refusal gives the shelf's whole path, and leaves what's there as it 
   put_obstacle(each(Obstacle.all), system.any_path("{data_home}/out-of-the-egg"))
   look = (io.stat_no_follow(system.any_path(path)) catch _ { none }, copy Fs.files)
 
-  expect refusal().contains(path)
+  message = refusal()
+  expect message.contains(path) and message.contains("--shelf FILE")
   expect look == (io.stat_no_follow(system.any_path(path)) catch _ { none }, Fs.files)
 }

@@ -5,6 +5,7 @@ pub data Refusal { path: Path, problem: Problem }
 
 pub type Problem =
   | damaged
+  | denied_link(target: Text)
   | cannot_read(FsError)
   | cannot_make(FsError)
   | cannot_make_folder(FsError)
@@ -12,13 +13,14 @@ pub type Problem =
 // A quoted path would be escaped and cut short, and the player may need to copy it.
 pub Refusal is Shown {
   fn text(self) -> LogLine {
-    "{system.unquoted_line(@path.display())}: {describe(@problem)}"
+    "{system.unquoted_line(@path.display())}: {describe(@problem)}. {advise(@problem)}"
   }
 }
 
 fn describe(problem: Problem) -> LogLine {
   match problem {
-    :damaged => "can't read the shelf: its file is damaged, or holds something else. {way_around}"
+    :damaged => "can't read the shelf: its file is damaged, or holds something else"
+    :denied_link(target) => "can't read the shelf: it's a link to {target}, and access is denied"
     :cannot_read(reason) => "can't read the shelf: {reason}"
     :cannot_make(:missing) => "can't make the shelf: its folder doesn't exist"
     :cannot_make(:invalid) => "can't make the shelf: a file can't have that name"
@@ -27,5 +29,8 @@ fn describe(problem: Problem) -> LogLine {
   }
 }
 
-const way_around: LogLine =
-  "Move it aside to start an empty shelf, or choose another with --shelf FILE."
+table advise(problem: Problem) -> LogLine {
+  :damaged        => "Move it aside to start an empty shelf, or choose another with --shelf FILE."
+  :denied_link(_) => "No link may leave the game's data folder. Name the file itself with --shelf FILE."
+  else            => "Choose another with --shelf FILE."
+}

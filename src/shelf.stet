@@ -1,5 +1,6 @@
 // The shells of the chicks that have hatched, and the file that keeps them.
 import bytes { Bytes }
+import file_details
 import io
 import ./game { Game }
 import ./grid { Row, columns }
@@ -106,11 +107,18 @@ fn load_or_refuse(path: Path) -> Shelf {
   load(path) catch e {
     problem: Problem = match e {
       Unreadable(_) => :damaged
+      io.Error(error) if error.reason is :denied and link_target(path) is some(target) =>
+        :denied_link(target)
       io.Error(error) => :cannot_read(error.reason)
     }
 
     fail Refusal { path, problem }
   }
+}
+
+// This only adds to a message, so any failure is taken to mean that it isn't a link.
+fn link_target(path: Path) -> Text? {
+  file_details.link_target(path).utf8_lossy() catch _ { none }
 }
 
 // How long a write waits for another copy of the game to finish its own.

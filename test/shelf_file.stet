@@ -1,5 +1,5 @@
-// Starts the built program on shelves that a fake disk can't stand in for, since it doesn't apply
-// the limits in package.stet.
+// Starts the built program on shelves that a fake disk can't stand in for: named pipes, and links
+// that meet the limits in package.stet.
 import file_details
 import io
 import ./running { Running }
@@ -42,7 +42,20 @@ fn check_link_within_data_folder() {
   check_shows_three_chicks(running.start(data_home: "within"))
 }
 
+fn check_special_files() {
+  file_details.make_pipe("pipe", 0o644)
+  file_details.make_symlink("pipe", "link")
+  for path in ["pipe", "link", "/dev/null"] {
+    started_at = Clock.monotonic()
+    check_refused(running.start(path), [path, "isn't an ordinary file"])
+    if Clock.monotonic() - started_at > 1s { panic("it took over a second to refuse {path}") }
+  }
+
+  if io.stat_no_follow("pipe")?.kind != :pipe { panic("the pipe was replaced") }
+}
+
 fn main() {
+  check_special_files()
   check_link_out_of_data_folder()
   check_link_within_data_folder()
 }

@@ -398,7 +398,7 @@ test "a read-only shelf starts the game, and isn't written, even in a read-only 
 test "a chick that another copy saves just after this one has found no file is kept" {
   run_as_written()
   shelf.save("shelf", players.hatchling(90s))
-  Fs.read.answer_next(:failed(:missing))
+  Disk.open.answer_next(:failed(:missing))
   expect look_at_shelf().contains("chick 1 of 1") and saved_times() == [90s]
 }
 
@@ -427,6 +427,7 @@ type Obstacle =
   | empty_file
   | unreadable_file
   | folder
+  | pipe
   | link_to_itself
   | link_into_nothing
   | locked_folder
@@ -444,6 +445,7 @@ fn put_obstacle(obstacle: Obstacle, folder: Path) {
       file_details.chmod(path, 0o200)
     }
     :folder => io.make_folders(path)
+    :pipe => file_details.make_pipe(path, 0o644)
     :link_to_itself => file_details.make_symlink("shelf", path)
     :link_into_nothing => file_details.make_symlink("gone/shelf", path)
     :locked_folder => file_details.chmod(folder, 0o555)

@@ -21,6 +21,7 @@ fn describe(problem: Problem) -> LogLine {
   match problem {
     :damaged => "can't read the shelf: its file is damaged, or holds something else"
     :denied_link(target) => "can't read the shelf: it's a link to {target}, and access is denied"
+    :cannot_read(:not_file) => "can't read the shelf: it isn't an ordinary file"
     :cannot_read(reason) => "can't read the shelf: {reason}"
     :cannot_make(:missing) => "can't make the shelf: its folder doesn't exist"
     :cannot_make(:invalid) => "can't make the shelf: a file can't have that name"

@@ -85,10 +85,14 @@ fn decode(contents: [u8]?) -> Shelf {
   bytes.try_decode<Shelf>(contents else return Shelf.new()) else fail Unreadable {}
 }
 
+// Anything but an ordinary file is refused, since a pipe or a device could be read forever.
 pub fn load(path: Path) -> Shelf {
-  claim if succeeds { io.read(path) returned _ }
+  claim if succeeds { file_details.open_regular_file(path) returned _ }
+  claim if succeeds {
+    any io.File.read_all returned contents { bytes.try_decode<Shelf>(contents) == result }
+  }
 
-  decode(io.read(path))
+  decode(file_details.open_regular_file(path).read_all())
 }
 
 // Reads the shelf, and first makes an empty one if there's none, which shows that it can be kept.

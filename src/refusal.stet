@@ -8,6 +8,7 @@ pub type Problem =
   | denied_link(target: Text)
   | cannot_read(FsError)
   | cannot_make(FsError)
+  | cannot_make_target(target: Text)
   | cannot_make_folder(FsError)
 
 // A quoted path would be escaped and cut short, and the player may need to copy it.
@@ -26,12 +27,14 @@ fn describe(problem: Problem) -> LogLine {
     :cannot_make(:missing) => "can't make the shelf: its folder doesn't exist"
     :cannot_make(:invalid) => "can't make the shelf: a file can't have that name"
     :cannot_make(reason) => "can't make the shelf: {reason}"
+    :cannot_make_target(target) =>
+      "can't make the shelf: it's a link to {target}, whose folder is missing or can't be written"
     :cannot_make_folder(reason) => "can't make its folder: {reason}"
   }
 }
 
 table advise(problem: Problem) -> LogLine {
   :damaged        => "Move it aside to start an empty shelf, or choose another with --shelf FILE."
-  :denied_link(_) => "No link may leave the game's data folder. Name the file itself with --shelf FILE."
+  :denied_link(_) => "Links can't leave the data folder, so name the file with --shelf FILE."
   else            => "Choose another with --shelf FILE."
 }

@@ -100,7 +100,15 @@ pub fn open(path: Path) -> Shelf fails Refusal {
   claim if succeeds { load(path) returned result }
 
   load_or_refuse(path) catch Refusal { problem: :cannot_read(:missing), .. } {
-    make_if_missing(path) catch e { fail Refusal { path, problem: :cannot_make(e.reason) } }
+    make_if_missing(path) catch e {
+      // A link into a missing folder fails with :denied, which would mislead.
+      if e.reason is :denied and link_target(path) is some(target) {
+        fail Refusal { path, problem: :cannot_make_target(target) }
+      }
+
+      fail Refusal { path, problem: :cannot_make(e.reason) }
+    }
+
     load_or_refuse(path)
   }
 }

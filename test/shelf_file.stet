@@ -42,6 +42,12 @@ fn check_link_within_data_folder() {
   check_shows_three_chicks(running.start(data_home: "within"))
 }
 
+fn check_link_into_missing_folder() {
+  file_details.make_symlink("gone/shelf", "dangling")
+  check_refused(running.start("dangling"), ["dangling", "gone/shelf, whose folder is missing"])
+  if io.exists("gone") { panic("it made the folder") }
+}
+
 fn check_special_files() {
   file_details.make_pipe("pipe", 0o644)
   file_details.make_symlink("pipe", "link")
@@ -56,6 +62,7 @@ fn check_special_files() {
 
 fn main() {
   check_special_files()
+  check_link_into_missing_folder()
   check_link_out_of_data_folder()
   check_link_within_data_folder()
 }

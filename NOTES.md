@@ -1,11 +1,7 @@
 # Notes
 
 ## Open questions
-- Should choosing a route through thin shell be rewarded? The spec only says that cracks run farther there, which they do. With today's forces and eggs, the middle row is about a second quicker than following the pale shell.
-- Can a chick die? The spec doesn't say. Here it can't: with no breath left it dozes, which costs time.
-- Does a closed ring end the game by itself? Here it doesn't. The chick still has to push, though any push will do.
-- Do the earlier chicks include those of earlier runs? Here they do, so the shelf is kept in a file.
-- Should the game refuse to start if the folder of `--shelf FILE` doesn't exist? Here it starts with an empty shelf and says "Not saved yet" at the first hatching. That run's chicks are lost unless the folder is made before quitting.
+- Should `--shelf` work on a link that's in the game's data folder and leads out of it? The ticket's case 5 says so, but also allows no wider access for that link, and the limits can't give one without the other. Here it's refused, and the message gives the file that it leads to, which `--shelf` can name. Listing `…/out-of-the-egg/shelf` in package.stet, in place of its folder, would allow it, but then only the game's own code could stop a default run from following the link.
 
 ## Rules that must always hold
 1. The cap comes off only when I push, and only if connected cracks circle the egg or the uncut bridges are weaker than my push.
@@ -15,8 +11,14 @@
 5. However badly I pace the chick, it can still hatch.
 6. My score is the time that I took, and it doesn't change once the chick is out.
 7. An earlier chick's shell is never lost from the shelf.
+8. If the game starts, it has either read my shelf or found that it can make one there.
+9. Starting the game, refused or not, never loses or changes a saved chick, even while another copy is starting or saving on the same shelf.
 
 ## Other rules
+- A chick can't die. With no breath left it dozes, which costs time.
+- A closed ring still needs a push, though any push will do.
+- A detour to thin shell needn't pay on today's eggs.
+- The shelf lasts between runs, in a file that has no checksum.
 - Cracks are connected if their cells share an edge or a corner.
 - The bridges are the uncut cells of the weakest ring, and they hold with the sum of the thickness that's left in them. A push that only equals that fails.
 - A push that fails costs strength and breath, and doesn't damage the shell.
@@ -32,5 +34,7 @@
 - Of two equal times, the earlier chick has the star.
 - Quitting, or starting another egg, abandons an unfinished one without asking.
 - A failed save is shown, and tried again at the next hatching and on quitting. If it still fails, the program exits with 1.
-- The game won't start on a shelf file that it can't read, and never overwrites one.
+- A shelf is refused before the game takes over the terminal. The game exits with 1, and leaves what's at the path as it was. Standard error has the path, what's wrong, and the advice to use `--shelf FILE`, or for a damaged file also to move it aside.
+- If there's no shelf yet, starting makes an empty one, even if no chick then hatches. It waits up to 2 seconds for another copy that's writing there.
+- A file of no bytes is a damaged shelf, and not an empty one.
 - Chicks that another running copy has saved appear at the next start. Names go by place on the shelf, so those chicks can shift them.

@@ -1,40 +1,51 @@
 # Notes
 
 ## Open questions
-- Should `--shelf` work on a link that's in the game's data folder and leads out of it? The ticket's case 5 says so, but also allows no wider access for that link, and the limits can't give one without the other. Here it's refused, and the message gives the file that it leads to, which `--shelf` can name. Listing `…/out-of-the-egg/shelf` in package.stet, in place of its folder, would allow it, but then only the game's own code could stop a default run from following the link.
+- The ticket on kinds says of its test players that "each should earn silver or better on most of those eggs". Here that means the one who follows the vein and the one who opens pores, and not the two that they have to beat.
 
 ## Rules that must always hold
+These hold for every kind of egg.
 1. The cap comes off only when I push, and only if connected cracks circle the egg or the uncut bridges are weaker than my push.
 2. If I've cut a ring, or left bridges weaker than my push, the push does take the cap off, whatever shape the ring has.
 3. Cracks join across the map's seam just as they do anywhere else.
 4. A damaged cell never heals.
-5. However badly I pace the chick, it can still hatch.
+5. However badly I pace the chick, it can still hatch, even from a goose's egg with no pore opened.
 6. My score is the time that I took, and it doesn't change once the chick is out.
 7. An earlier chick's shell is never lost from the shelf.
 8. If the game starts, it has either read my shelf or found that it can make one there.
 9. Starting the game, refused or not, never loses or changes a saved chick, even while another copy is starting or saving on the same shelf.
+10. A goose's shell never has a hole except in a pore.
+11. A chick competes only with its own kind. Its hatching never changes another kind's record.
 
 ## Other rules
 - A chick can't die. With no breath left it dozes, which costs time.
 - A closed ring still needs a push, though any push will do.
-- A detour to thin shell needn't pay on today's eggs.
+- An egg is a kind and a number, which together always give the same shell. The chick's body and pulse are the same in all.
+- A detour to thin shell needn't pay in a hen's egg.
+- A duck's shell is thick, but for one pale vein that winds over at least five rows and closes across the seam. On eggs 100 to 139, following it takes at least a fifth less time than keeping to any one row, and mostly earns silver or better.
+- A goose's shell is thicker than a hen's. It has four pores, at least six columns apart either way round, and none on the middle row. On eggs 100 to 139, opening them takes at least a fifth less time than opening none, and mostly earns silver or better.
+- Until it's opened, a pore is an ordinary cell and gives no air. It can be seen without color, whether it's whole, cracked or a bridge.
 - The shelf lasts between runs, in a file that has no checksum.
 - Cracks are connected if their cells share an edge or a corner.
 - The bridges are the uncut cells of the weakest ring, and they hold with the sum of the thickness that's left in them. A push that only equals that fails.
 - A push that fails costs strength and breath, and doesn't damage the shell.
 - An effort that the chick hasn't the strength for does nothing and costs nothing. Turning is a small effort, and aiming is free.
 - A peck's spare force is split between the two directions. A crack that meets another stops, and its share is lost.
-- A peck on a crack opens a hole only if its force is 5 or more. A weaker one is wasted.
-- Every egg has the same amount of thin and thick shell, though some have easier routes than others.
+- A peck on a crack opens a hole only if its force is 5 or more. A weaker one is wasted. In a goose's egg that goes only for a pore, and a peck on any other crack puts all its force into running cracks, as a peck on a hole does.
+- Eggs of one kind have the same amount of thin and thick shell, though some have easier routes than others.
 - Bridges are marked only once 18 or fewer are left, so that the marks don't give away the best route.
 - "Best push" is the force that a push would have on the crest, at the chick's present strength. Like the peck's force, it's 0 while the chick is too tired for that effort, or dozing.
-- On the shelf, every bridge that the push snapped has an xx, and nothing else does.
+- On the shelf, every bridge that the push snapped has an xx, and nothing else does. If the bridge was a pore, the pore's mark takes the place of the first x.
 - Time is counted in ticks of 50 ms, from the first move. It stops on the shelf, while the terminal is too small and while Ctrl-Z has suspended the program. The part of a tick that was played before a pause counts after it.
 - A slow terminal doesn't slow the clock or the chick, and just shows fewer frames. Time spent stopped by another program's signal counts too.
-- Of two equal times, the earlier chick has the star.
+- All chicks share one shelf, but "best", the star and "off the record" go by kind. Of two equal times, the earlier chick has the star.
+- A time earns a medal only if it's strictly under the limit.
+- The kind last started, which n uses, may have come from `--kind`, from 1, 2 or 3, or from a retry.
+- A chick that was saved before there were kinds is a hen.
 - Quitting, or starting another egg, abandons an unfinished one without asking.
 - A failed save is shown, and tried again at the next hatching and on quitting. If it still fails, the program exits with 1.
 - A shelf is refused before the game takes over the terminal. The game exits with 1, and leaves what's at the path as it was. Standard error has the path, what's wrong, and the advice to use `--shelf FILE`, or for a damaged file also to move it aside.
+- A link that leads out of the data folder is refused, even when `--shelf` names it.
 - If there's no shelf yet, starting makes an empty one, even if no chick then hatches. It waits up to 2 seconds for another copy that's writing there.
 - A file of no bytes is a damaged shelf, and not an empty one.
 - Chicks that another running copy has saved appear at the next start. Names go by place on the shelf, so those chicks can shift them.

@@ -126,3 +126,19 @@ test "the middle row beats following pale or dark shell, and a gap of two beats 
   expect average_time(Habits { sweep: Sweep { gap: 1 } }, eggs: 10) > advised
   expect average_time(Habits { sweep: Sweep { gap: 5 } }, eggs: 10) > advised
 }
+
+// Records are compared across releases, so an egg has to go on playing the same way.
+test "an egg takes the time, and breaks in the way, that it always has" {
+  (seed, time, checksum) = each(
+    (0, 20250ms, 214318),
+    (1, 21300ms, 203798),
+    (999_999, 19350ms, 201293),
+    (Int.min_value(), 31950ms, 188224),
+  )
+
+  var game = Game.new(seed)
+  players.play(edit game, Habits {})
+  expect game.time == time
+  expect grid.all_spots.sum(spot => game.shell.at(spot).uncut * (spot.column * 9 + spot.row))
+    == checksum
+}

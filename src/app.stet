@@ -1,4 +1,5 @@
 // The state of the interface, and what the player can do to it.
+import ./egg { Egg }
 import ./game { Action, Game, tick_time }
 import ./portrait { Lift, max_lift }
 import ./shelf { Hatchling, Shelf, adds_only, keeps }
@@ -28,16 +29,16 @@ pub type App {
   // Only a move or the clock changes a game, so pausing, browsing and saving can't heal its shell.
   claim every method except [start_egg, act, keep_time] { identical(@game, old @game) }
 
-pub fn App.new(seed: Int, take shelf: Shelf) -> App {
-  claim result.game.seed == seed and result.shelf.hatchlings == (old shelf).hatchlings
+pub fn App.new(egg: Egg, take shelf: Shelf) -> App {
+  claim result.game.egg == egg and result.shelf.hatchlings == (old shelf).hatchlings
 
-  App { game: Game.new(seed), shelf: Frozen.of(shelf) }
+  App { game: Game.new(egg), shelf: Frozen.of(shelf) }
 }
 
-pub fn App.start_egg(edit self, seed: Int) {
-  claim @game.seed == seed and @game.stage == :waiting and @game.time == 0s
+pub fn App.start_egg(edit self, egg: Egg) {
+  claim @game.egg == egg and @game.stage == :waiting and @game.time == 0s
 
-  (@game, @ticker) = (Game.new(seed), Ticker.new())
+  (@game, @ticker) = (Game.new(egg), Ticker.new())
   @shows_shelf = false
 }
 
@@ -48,7 +49,7 @@ pub fn App.act(edit self, action: Action, now: Moment) {
 
   // The game's rules hold for the move that the player made.
   claim (@game.stage == :hatched) == (old @game).is_opened_by(action)
-  claim @game.stage != :waiting and @game.time == old @game.time and @game.seed == old @game.seed
+  claim @game.stage != :waiting and @game.time == old @game.time and @game.egg == old @game.egg
   claim has_not_healed(old @game.shell, @game.shell)
   claim action == :peck or @game.shell == old @game.shell
 

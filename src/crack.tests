@@ -1,3 +1,4 @@
+import ./egg { Egg }
 import ./grid { Column, all_spots, columns }
 import ./laying
 
@@ -77,8 +78,8 @@ fn turned(spot: Spot, turn: Column) -> Spot {
   Spot { ..spot, column: (spot.column + turn) % columns }
 }
 
-test "it makes no difference where the seam is" (seed: Int, turn: Column, pecks: [(Spot, u8)]) {
-  var rng = random.new(seed), shell = laying.lay(edit rng)
+test "it makes no difference where the seam is" (egg: Egg, turn: Column, pecks: [(Spot, u8)]) {
+  var rng = random.new(egg.seed), shell = laying.lay(egg.kind, edit rng)
   var twin = Shell.new(spot => shell.at(turned(spot, turn)).thickness), twin_rng = copy rng
   for (spot, force) in pecks {
     strike(edit shell, edit rng, turned(spot, turn), Size(force))

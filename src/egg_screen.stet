@@ -29,7 +29,7 @@ pub fn draw(edit frame: Frame, game: Game, best_time: Duration?) {
   if best_time is some(best) { frame.put(48, 0, "Best {paint.stopwatch(best)}", ink(muted)) }
   frame.put(64, 0, "Time {paint.stopwatch(game.time)}", ink(cream, bold: true))
   draw_map(edit frame, game)
-  portrait.draw_egg(edit frame, 4, 19, game.shell, game.seed, game.beak)
+  portrait.draw_egg(edit frame, 4, 19, game.shell, game.egg.seed, game.beak)
   draw_gauges(edit frame, game)
   draw_legend(edit frame)
 

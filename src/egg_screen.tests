@@ -1,5 +1,5 @@
 import ./maps
-import ./players { Habits }
+import ./players { Habits, hen }
 
 // The tests expect these to reach each rule's boundary. If the forces change, others may be needed.
 const eggs = [0, 1, 2, 3]
@@ -12,7 +12,7 @@ fn screen(game: Game) -> Text {
 
 // Returns the game as it was before each peck and push of a player who cuts a whole ring.
 fn moments(seed: Int) -> List<Game> {
-  var game = Game.new(seed), seen = List<Game>()
+  var game = Game.new(hen(seed)), seen = List<Game>()
   while game.stage is not :hatched {
     if players.choose(game, Habits { breaks_bridges: false }) is some(action) {
       if action is :peck | :push { seen.push(game) }
@@ -68,7 +68,7 @@ test "a push on the green goes as the screen said that it would" {
 }
 
 test "the gauges show the peck as it is now, and the push as it would be on the green" {
-  var game = Game.new(1)
+  var game = Game.new(hen(1))
   fresh = screen(game)
   expect fresh.contains("peck 4, on shell 5\n")
   expect fresh.contains("Strength {"█".repeat(24)}  100%\n")
@@ -85,7 +85,7 @@ test "the gauges show the peck as it is now, and the push as it would be on the 
 }
 
 test "the gauges show no force for an effort that the chick can't make" {
-  var game = Game.new(1)
+  var game = Game.new(hen(1))
   while game.chick.pulse() < 100 { game.tick() }
   for _ in 0..3 { game.act(:peck) }
   expect screen(game).contains("peck 7,") and screen(game).contains("best push 0\n")
@@ -96,7 +96,7 @@ test "the gauges show no force for an effort that the chick can't make" {
 }
 
 test "the beak is green just while a peck is hardest, and the pulse's pointer keeps step" {
-  var game = Game.new(1)
+  var game = Game.new(hen(1))
   for phase in 0..24 {
     var frame = Frame.new((80, 24))
     draw(edit frame, game, none)
@@ -109,7 +109,7 @@ test "the beak is green just while a peck is hardest, and the pulse's pointer ke
 }
 
 test "a peck's report counts only the cells that it cracked" {
-  var game = Game.new(1)
+  var game = Game.new(hen(1))
   while game.chick.pulse() < 100 { game.tick() }
   game.act(:peck)
   for _ in 0..8 { game.act(:left) }

@@ -2,6 +2,7 @@
 import random { Rng }
 import ./chick { Chick, Effort }
 import ./crack
+import ./egg { Egg }
 import ./grid { Spot }
 import ./laying
 import ./ring { Trail, hold_along, is_ring, is_weakest_ring }
@@ -25,7 +26,7 @@ pub type News = too_tired(Effort) | pecked(Peck) | cap_held(force: Int, hold: In
 pub data Peck { pulse: Int, cracked: List<Spot>, opened_hole: Bool }
 
 pub type Game {
-  pub readonly seed: Int,
+  pub readonly egg: Egg,
   pub readonly shell: Shell,
   pub readonly weakest: Trail,
   pub readonly chick: Chick = Chick.new(),
@@ -38,7 +39,7 @@ pub type Game {
 }
   claim is_weakest_ring(@shell, @weakest)
   claim @time >= 0s
-  claim every method { has_not_healed(old @shell, @shell) and @seed == old @seed }
+  claim every method { has_not_healed(old @shell, @shell) and @egg == old @egg }
   // Nothing but a push takes the cap off.
   claim every method except [act, push] { (@stage == :hatched) == (old @stage == :hatched) }
   // Once the chick is out, its score and its shell are final.
@@ -48,10 +49,10 @@ pub type Game {
     }
   }
 
-pub fn Game.new(seed: Int) -> Game {
-  var rng = random.new(seed)
-  shell = laying.lay(edit rng)
-  Game { seed, shell, weakest: ring.weakest(shell), rng }
+pub fn Game.new(egg: Egg) -> Game {
+  var rng = random.new(egg.seed)
+  shell = laying.lay(egg.kind, edit rng)
+  Game { egg, shell, weakest: ring.weakest(shell), rng }
 }
 
 // The breath that reaches the chick in each tick.

@@ -1,11 +1,11 @@
-import ./players { Habits, Sweep }
+import ./players { Habits, Sweep, hen }
 
 // Returns a game on the pulse's crest, whose shell is 4 thick and cracked along the beak's row, all
 // but the first `bridges` columns.
 fn nearly_cut(bridges: Int) -> Game {
   var shell = Shell.new(_ => 4)
   for column in bridges..grid.columns { _ = shell.cut(Spot { column, row: 4 }, 4) }
-  var game = Game { seed: 0, shell, weakest: ring.weakest(shell), rng: random.new(0) }
+  var game = Game { egg: hen(0), shell, weakest: ring.weakest(shell), rng: random.new(0) }
   while game.chick.pulse() < 100 { game.tick() }
   game
 }
@@ -36,10 +36,10 @@ test "a ring needs a push, but the feeblest will do" {
 }
 
 test "the chick turns across the seam, and can't tilt off the map" {
-  expect after(Game.new(1), [:right; 18]).beak == Spot { column: 0, row: 4 }
-  expect after(Game.new(1), [:left; 19]).beak == Spot { column: 35, row: 4 }
-  expect after(Game.new(1), [:up; 9]).beak.row == 0
-  expect after(Game.new(1), [:down; 9]).beak.row == 8
+  expect after(Game.new(hen(1)), [:right; 18]).beak == Spot { column: 0, row: 4 }
+  expect after(Game.new(hen(1)), [:left; 19]).beak == Spot { column: 35, row: 4 }
+  expect after(Game.new(hen(1)), [:up; 9]).beak.row == 0
+  expect after(Game.new(hen(1)), [:down; 9]).beak.row == 8
 }
 
 test "the clock starts at the first action, and stops at hatching" {
@@ -81,9 +81,9 @@ test "a dozing chick does nothing" (action: Action) {
   expect next.stage is :hatching and next.beak == game.beak and next.shell == game.shell
 }
 
-test "however badly it has been paced, a chick can hatch" (seed: Int, moves: [(Action, u8)]) {
+test "however badly it has been paced, a chick can hatch" (egg: Egg, moves: [(Action, u8)]) {
   set_time_limit(120s)
-  var game = Game.new(seed)
+  var game = Game.new(egg)
   for (action, pause) in moves {
     game.act(action)
     for _ in 0..pause { game.tick() }
@@ -96,7 +96,7 @@ test "however badly it has been paced, a chick can hatch" (seed: Int, moves: [(A
 fn average_time(habits: Habits, eggs: Int = 4) -> Duration {
   var total = 0s
   for seed in 0..eggs {
-    var game = Game.new(seed)
+    var game = Game.new(hen(seed))
     players.play(edit game, habits)
     expect game.stage is :hatched
     total += game.time
@@ -128,7 +128,7 @@ test "the middle row beats following pale or dark shell, and a gap of two beats 
 }
 
 // Records are compared across releases, so an egg has to go on playing the same way.
-test "an egg takes the time, and breaks in the way, that it always has" {
+test "a hen's egg takes the time, and breaks in the way, that it always has" {
   (seed, time, checksum) = each(
     (0, 20250ms, 214318),
     (1, 21300ms, 203798),
@@ -136,7 +136,7 @@ test "an egg takes the time, and breaks in the way, that it always has" {
     (Int.min_value(), 31950ms, 188224),
   )
 
-  var game = Game.new(seed)
+  var game = Game.new(hen(seed))
   players.play(edit game, Habits {})
   expect game.time == time
   expect grid.all_spots.sum(spot => game.shell.at(spot).uncut * (spot.column * 9 + spot.row))

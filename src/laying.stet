@@ -1,11 +1,19 @@
-// Makes new shells. Every egg has the same amount of thin and thick shell, so that hatching times
-// can be compared, but its patches lie in different places.
+// Makes new shells. Eggs of one kind have the same amount of thin and thick shell, so that hatching
+// times can be compared, but it lies in different places.
 import random { Rng }
-import ./grid { Spot, all_spots }
+import ./egg { Kind }
+import ./grid { Row, Spot, all_spots, columns }
 import ./shell { Shell, Thickness }
 
 // The cells are shared equally among these, from the thinnest patch to the thickest.
-const thicknesses: [Thickness] = [2, 2, 3, 3, 4, 4, 5, 6, 7]
+const hen_thicknesses: [Thickness] = [2, 2, 3, 3, 4, 4, 5, 6, 7]
+const duck_thicknesses: [Thickness] = [6, 7]
+
+// The same for the cells of a duck's vein.
+const vein_thicknesses: [Thickness] = [2, 3, 3]
+
+// A vein falls and rises in turn, for an equal share of the way round each time.
+const vein_legs = 4
 
 const patch_count = 40
 const patch_radius = 4
@@ -23,7 +31,23 @@ fn Patch.height_at(self, spot: Spot) -> F64 {
 // edges.
 fn edge_height(spot: Spot) -> F64 { 0.2 * F64((spot.row - grid.rows / 2).pow(2)) }
 
-pub fn lay(edit rng: Rng) -> Shell {
+pub fn lay(kind: Kind, edit rng: Rng) -> Shell {
+  spots = thinnest_first(edit rng)
+  var thickness_at = Map<Spot, Thickness>()
+  match kind {
+    :hen => share(edit thickness_at, spots, hen_thicknesses)
+    :duck => {
+      vein = wind_vein(edit rng)
+      share(edit thickness_at, spots.filter(spot => vein.has(spot)), vein_thicknesses)
+      share(edit thickness_at, spots.filter(spot => not vein.has(spot)), duck_thicknesses)
+    }
+  }
+
+  Shell.new(spot => thickness_at[spot])
+}
+
+// Scatters patches over the map, and returns every spot in order of its height.
+fn thinnest_first(edit rng: Rng) -> List<Spot> {
   patches = List.filled_by(patch_count, _ => {
     Patch { center: all_spots[rng.below(all_spots.size)], height: 2.0 * rng.float() - 1.0 }
   })
@@ -32,10 +56,33 @@ pub fn lay(edit rng: Rng) -> Shell {
     (spot, edge_height(spot) + patches.sum(patch => patch.height_at(spot)) + rng.float())
   })
 
-  var thickness_at = Map<Spot, Thickness>()
-  for rank, (spot, _) in heights.sorted_by(((_, height)) => height) {
-    thickness_at[spot] = thicknesses[rank * thicknesses.size / all_spots.size]
+  heights.sorted_by(((_, height)) => height).map(((spot, _)) => spot)
+}
+
+fn share(edit thickness_at: Map<Spot, Thickness>, spots: [Spot], thicknesses: [Thickness]) {
+  for rank, spot in spots {
+    thickness_at[spot] = thicknesses[rank * thicknesses.size / spots.size]
+  }
+}
+
+// Returns a ring with one cell in each column. It turns in the top three rows and the bottom three,
+// so it winds over at least five.
+fn wind_vein(edit rng: Rng) -> List<Spot> {
+  turns = List.filled_by(vein_legs, leg => {
+    if leg % 2 == 0 { rng.between(0, 2) } else { rng.between(6, 8) }
+  })
+
+  var vein = List<Spot>(), tip = Spot { column: rng.below(columns), row: turns[0] }
+  for leg in 0..vein_legs {
+    drop = turns[(leg + 1) % vein_legs] - turns[leg]
+    var steps =
+      List.filled_by(columns / vein_legs, at => if at < drop.abs() { drop.sign() } else { 0 })
+    rng.shuffle(edit steps)
+    for down in steps {
+      tip = Spot { column: grid.wrap(tip.column + 1), row: Row(tip.row + down) }
+      vein.push(tip)
+    }
   }
 
-  Shell.new(spot => thickness_at[spot])
+  vein
 }

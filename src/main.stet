@@ -1,4 +1,4 @@
-// out-of-the-egg [--seed N] [--shelf FILE]
+// out-of-the-egg [--kind KIND] [--seed N] [--shelf FILE]
 //
 // Runs the game on the terminal until the player quits, and saves each shell as its chick hatches.
 import cli
@@ -8,17 +8,21 @@ import settings
 import terminal
 import extra/term_ui as ui
 import ./app { App }
+import ./egg { Egg, Kind }
 import ./refusal { Refusal }
 import ./shelf
 import ./view
 
 // Peck, turn and push your way out of an egg.
 data Options {
-  seed: Int?,        // start with the egg that has this number
-  shelf: cli.File?,  // keep the shells in FILE, and not in your data folder
+  kind: Kind = :hen,  // start with this kind of egg
+  seed: Int?,         // start with the egg that has this number
+  shelf: cli.File?,   // keep the shells in FILE, and not in your data folder
 }
 
-Options is cli.Cli { seed as "--seed N", shelf as "--shelf FILE" }
+Options is cli.Cli {
+  kind as "--kind KIND", seed as "--seed N", shelf as "--shelf FILE"
+}
 
 // How long the program has to finish after a signal such as SIGTERM.
 const time_to_stop = 5s
@@ -97,7 +101,8 @@ fn main() -> u8 {
 
   earlier = shelf.open(path) catch e { return io.report(1, "out-of-the-egg: {e}") }
 
-  var app = App.new(options.seed else view.random_seed(), earlier)
+  first_egg = Egg { kind: options.kind, seed: options.seed else view.random_seed() }
+  var app = App.new(first_egg, earlier)
   exit_code = exit_code_for(run_on_screen(path, edit app)) catch e {
     io.report(1, "out-of-the-egg: can't use the terminal: {e}")
   }

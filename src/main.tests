@@ -6,7 +6,7 @@ import tasks
 import unix { FakeTerminal }
 import extra/tui
 import ./game { Game }
-import ./players { Habits }
+import ./players { Habits, hen }
 
 with Env = FakeEnv { vars: Map(), arguments: ["--seed", "1", "--shelf", "shelf"] },
   Fs, Disk, FileInfo, FileControl = FakeDisk.new(),
@@ -43,9 +43,13 @@ test "it says so if there's no terminal" {
   expect main() == 1 and Log.lines.any(line => line.contains("can't use the terminal"))
 }
 
-// Types the keys that hatch egg 1, each in the middle of a tick, and returns the score.
-fn type_a_hatching(start: Duration = 0s, habits: Habits = Habits {}) -> Duration {
-  var model = Game.new(1), now = start + game.tick_time / 2
+// Types the keys that hatch the egg, each in the middle of a tick, and returns the score.
+fn type_a_hatching(
+  start: Duration = 0s,
+  habits: Habits = Habits {},
+  egg: Egg = hen(1),
+) -> Duration {
+  var model = Game.new(egg), now = start + game.tick_time / 2
   while model.stage is not :hatched {
     if players.choose(model, habits) is some(action) {
       Stdin.after(now, players.key_for(action))
@@ -157,6 +161,37 @@ test "a real shelf file is shown" {
   expect main() == 0
   expect last_screen().contains("Pip 0:15.60*    Dot 0:16.80   Hazel 0:18.00")
   expect last_screen().contains("Egg 2,") and last_screen().count("()") == 3
+}
+
+test "a chick is saved with its kind, behind the hens of a file from before there were kinds" {
+  set_time_limit(120s)
+  run_as_written()
+  kind = each(Kind.all)
+  Fs.files["shelf"] = copy three_chicks
+  earlier = shelf.load("shelf").hatchlings
+  expect earlier.map(chick => chick.egg()) == [hen(1), hen(3), hen(2)]
+
+  Env.arguments = ["--kind", kind.name, "--seed", "3", "--shelf", "shelf"]
+  time = type_a_hatching(egg: Egg { kind, seed: 3 })
+  Stdin.after(2m, "q")
+  expect main() == 0
+  saved = shelf.load("shelf").hatchlings
+  expect saved.size == 4 and saved[..3] == earlier
+  expect saved[3].egg() == Egg { kind, seed: 3 } and saved[3].time == time
+}
+
+test "the first egg is a hen's unless --kind names another" {
+  run_as_written()
+  if each(false, true) { Env.arguments += ["--kind", "hen"] }
+  Stdin.after(1s, "q")
+  expect main() == 0 and last_screen().contains("hold 99,")
+}
+
+test "any other word for a kind is refused, with the kinds' names, and no shelf is made" {
+  run_as_written()
+  Env.arguments += ["--kind", each("swan", "", "Hen", "du", "1")]
+  expect main() == 2 and io.list_names(".").is_empty()
+  expect Kind.all.all(kind => Log.lines.join("\n").contains(kind.name))
 }
 
 test "a shelf file with a wrong byte is refused, or still has every chick" (at: u16, byte: u8) {

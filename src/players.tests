@@ -1,8 +1,12 @@
 // Players for tests. They press one key in every third tick.
+import ./egg { Egg, Kind }
 import ./game { Action, Game }
 import ./grid { Spot }
 import ./shelf { Hatchling }
 import ./shell { Shell }
+
+pub fn hen(seed: Int) -> Egg { Egg { kind: :hen, seed } }
+pub fn duck(seed: Int) -> Egg { Egg { kind: :duck, seed } }
 
 pub type Route = middle_row | palest | darkest
 
@@ -109,8 +113,9 @@ pub fn play(edit game: Game, habits: Habits) {
 }
 
 // Returns a chick that took this long to get out of an even shell.
-pub fn hatchling(time: Duration) -> Hatchling {
+pub fn hatchling(time: Duration, kind: Kind = :hen) -> Hatchling {
   Hatchling {
+    kind,
     seed: 0,
     time,
     hatched_at: Moment.epoch(),

@@ -1,4 +1,5 @@
 import random
+import ./egg { Egg }
 import ./grid { all_spots, columns }
 import ./laying
 
@@ -102,8 +103,8 @@ fn add_strand(edit room: List<Map<Int, Int>>, cap: Int, base: Int) -> Bool {
   true
 }
 
-test "the weakest ring holds just what the shell can bear" (seed: Int, blows: u8) {
-  var rng = random.new(seed), shell = laying.lay(edit rng)
+test "the weakest ring holds just what the shell can bear" (egg: Egg, blows: u8) {
+  var rng = random.new(egg.seed), shell = laying.lay(egg.kind, edit rng)
   for _ in 0..2 * Int(blows) {
     _ = shell.cut(all_spots[rng.below(all_spots.size)], rng.between(1, 9))
   }

@@ -2,14 +2,16 @@
 import bytes { Bytes }
 import file_details
 import io
+import ./egg { Egg, Kind }
 import ./game { Game }
 import ./grid { Row, columns }
 import ./refusal { Problem, Refusal }
 import ./shell { Shell }
 
 // `rim` has the row at which the cap came away in each column. `hatched_at` tells two chicks apart
-// if they played the same egg in the same way.
+// if they played the same egg in the same way. A file from before there were kinds has only hens.
 pub data Hatchling {
+  kind: Kind = :hen,
   seed: Int,
   time: Duration,
   hatched_at: Moment,
@@ -17,8 +19,10 @@ pub data Hatchling {
   rim: [Row; columns],
 } where time >= 0s
 
+pub fn Hatchling.egg(self) -> Egg { Egg { kind: @kind, seed: @seed } }
+
 pub spec fn Hatchling.is_from(self, game: Game) -> Bool {
-  @seed == game.seed and @time == game.time and @shell == game.shell
+  @kind == game.egg.kind and @seed == game.egg.seed and @time == game.time and @shell == game.shell
 }
 
 pub fn Hatchling.of(game: Game, now: Moment) -> Hatchling {
@@ -30,7 +34,8 @@ pub fn Hatchling.of(game: Game, now: Moment) -> Hatchling {
   // Where the ring doubles back, the break follows its lowest part.
   var rim: [Row; columns] = [0; columns]
   for spot in game.weakest.spots { rim[spot.column] = max(rim[spot.column], spot.row) }
-  Hatchling { seed: game.seed, time: game.time, hatched_at: now, shell: game.shell, rim }
+  Egg { kind, seed } = game.egg
+  Hatchling { kind, seed, time: game.time, hatched_at: now, shell: game.shell, rim }
 }
 
 // The earliest chick is first.

@@ -7,7 +7,7 @@ with Fs, Disk, FileInfo, FileControl = FakeDisk.new(), Log = FakeLog.new()
 fn saved_times() -> List<Duration> { load("shelf").hatchlings.map(each_one => each_one.time) }
 
 test "a shell breaks along its weakest ring, and is the same when it's read back" {
-  var game = Game.new(each(3, 10))
+  var game = Game.new(Egg { kind: each(Kind.all), seed: each(3, 10) })
   players.play(edit game, Habits {})
   hatched = Hatchling.of(game, Moment.epoch())
   for column, row in hatched.rim { expect game.weakest.spots.has(grid.Spot { column, row }) }

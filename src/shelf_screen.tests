@@ -1,13 +1,13 @@
 import ./game { Game }
 import ./grid { Spot }
 import ./maps
-import ./players { Habits }
+import ./players { Habits, hen }
 import ./shelf { Shelf }
 
 fn screen(hatchlings: [Hatchling], selected: Int) -> Text {
   var shelf = Shelf.new(), frame = Frame.new((80, 24))
   for hatchling in hatchlings { shelf.add(hatchling) }
-  var app = App.new(0, shelf)
+  var app = App.new(hen(0), shelf)
   app.select(selected)
   draw(edit frame, app)
   frame.text()
@@ -16,7 +16,7 @@ fn screen(hatchlings: [Hatchling], selected: Int) -> Text {
 // Eggs 10 and 77 end with a bridge that's above another cell of the ring, and so isn't on the rim.
 test "an xx marks each bridge that the push snapped, and nothing else" {
   (seed, breaks_bridges) = each((1, true), (10, true), (77, true), (1, false))
-  var game = Game.new(seed)
+  var game = Game.new(hen(seed))
   players.play(edit game, Habits { breaks_bridges })
 
   cells = maps.cells(screen([Hatchling.of(game, Moment.epoch())], 0), map_top)

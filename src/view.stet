@@ -2,6 +2,7 @@
 import extra/term_ui as ui
 import extra/tui { Frame, Key }
 import ./app { App }
+import ./egg { Egg }
 import ./egg_screen
 import ./game { Action }
 import ./paint
@@ -67,17 +68,18 @@ fn show_egg(edit app: App) {
 
 // Space and Enter do nothing here, so that one push too many can't skip the hatching.
 fn show_shelf(edit app: App) {
-  claim before App.start_egg(current, seed) {
-    random_seed returned seed or current.selected_hatchling()?.seed == seed
+  claim before App.start_egg(current, started) {
+    random_seed returned started.seed
+      or (current.selected_hatchling() is some(hatchling) and hatchling.egg() == started)
   }
 
   centered((edit frame) => shelf_screen.draw(edit frame, app))
   if ui.is_pressed(:left) or ui.is_pressed(:char('h')) { app.select(app.selected - 1) }
   if ui.is_pressed(:right) or ui.is_pressed(:char('l')) { app.select(app.selected + 1) }
   if ui.is_pressed(:char('s')) or ui.is_pressed(:escape) { app.close_shelf() }
-  if ui.is_pressed(:char('n')) { app.start_egg(random_seed()) }
-  if app.selected_hatchling()?.seed is some(seed) and ui.is_pressed(:char('r')) {
-    app.start_egg(seed)
+  if ui.is_pressed(:char('n')) { app.start_egg(Egg { ..app.game.egg, seed: random_seed() }) }
+  if app.selected_hatchling() is some(hatchling) and ui.is_pressed(:char('r')) {
+    app.start_egg(hatchling.egg())
   }
 
   if app.lift < portrait.max_lift and ui.every("lift", lift_step_time) { app.raise_cap() }

@@ -1,9 +1,13 @@
 // A Session runs the view with no terminal.
+import ./egg { Kind }
 import ./grid { Spot }
-import ./players { Habits }
+import ./players { Habits, hen }
 import ./shelf { Hatchling, Shelf }
 
-type Player { session: ui.Session = ui.Session.new((80, 24)), app: App = App.new(1, Shelf.new()) }
+type Player {
+  session: ui.Session = ui.Session.new((80, 24)),
+  app: App = App.new(hen(1), Shelf.new()),
+}
 
 // Types the keys, and returns the text on the screen.
 fn Player.press(edit self, keys: Str) -> Text {
@@ -130,7 +134,7 @@ type Moves = List<(Action, u8)> where it.size <= 12
 
 test "a game goes the same way however seldom it's drawn" (moves: Moves) {
   set_time_limit(120s)
-  var player = Player {}, model = game.Game.new(1)
+  var player = Player {}, model = game.Game.new(hen(1))
   for (action, ticks) in moves {
     _ = player.press(players.key_for(action))
     model.act(action)
@@ -161,7 +165,7 @@ fn Player.hatch(edit self) -> Text {
 fn player_with(times: [Duration]) -> Player {
   var shelf = Shelf.new()
   for seed, time in times { shelf.add(Hatchling { ..players.hatchling(time), seed }) }
-  Player { app: App.new(1, shelf) }
+  Player { app: App.new(hen(1), shelf) }
 }
 
 test "a new shell is shown beside the earlier ones, with its time" {
@@ -175,7 +179,7 @@ test "a new shell is shown beside the earlier ones, with its time" {
   // Keys that were meant for the egg don't leave the shelf, or add the chick again.
   expect player.press(" \rs") == screen
   expect player.press("r").contains("Best {time}    Time 0:00.00")
-  expect player.app.game.seed == 1
+  expect player.app.game.egg == hen(1)
 }
 
 test "the shelf scrolls, and stops at each end" {
@@ -192,18 +196,31 @@ test "r starts the selected chick's egg afresh" {
   steps_back = each(0..4)
   expect player.press(" s{"h".repeat(steps_back)}").contains("Egg {3 - steps_back},")
   expect player.press("r").contains("Best 0:05.00    Time 0:00.00")
-  expect player.app.game.seed == 3 - steps_back
-  expect player.app.game.shell == game.Game.new(3 - steps_back).shell
+  expect player.app.game.egg == hen(3 - steps_back)
+  expect player.app.game.shell == game.Game.new(hen(3 - steps_back)).shell
 }
 
 test "n starts a different egg each time" {
   var player = player_with([5s]), seeds = Set.of([0, 1])
   for _ in 0..3 {
     _ = player.press("sn")
-    seeds.add(player.app.game.seed)
+    seeds.add(player.app.game.egg.seed)
   }
 
   expect seeds.size == 5
+}
+
+test "r retries an egg of the selected chick's kind, and n keeps to the kind last started" {
+  (playing, saved) = (each(Kind.all), each(Kind.all))
+  var shelf = Shelf.new()
+  shelf.add(players.hatchling(9s, saved))
+  var player = Player { app: App.new(Egg { kind: playing, seed: 1 }, shelf) }
+  _ = player.press("sn")
+  expect player.app.game.egg.kind == playing
+  _ = player.press("sr")
+  expect player.app.game.egg == Egg { kind: saved, seed: 0 }
+  _ = player.press("sn")
+  expect player.app.game.egg.kind == saved
 }
 
 test "the arrows browse the shelf, and Escape leaves it" {

@@ -1,6 +1,7 @@
 // Proves that a chick can still hatch, however it has been played, by giving a slow way out that
 // works from any game at all. It uses only ticks and the player's own moves. The program never
 // calls it.
+import ./egg { Egg }
 import ./game { Game }
 import ./grid { Row, Spot, columns }
 import ./ring { hold_along, is_ring, is_trail, seam_crossings }
@@ -100,7 +101,7 @@ proof fn cracked_row_is_a_ring(shell: Shell, row: Row, steps: Int) {
 
 test "the slow way gets an exhausted chick out" {
   set_time_limit(120s)
-  var game = Game.new(1)
+  var game = Game.new(Egg { kind: each(egg.Kind.all), seed: 1 })
   while game.chick.can(:turn) { game.act(:left) }
   while not game.chick.is_dozing() { game.tick() }
   hatch(edit game)

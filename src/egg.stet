@@ -1,0 +1,8 @@
+// Which egg is meant. A kind and a number together always give the same shell.
+
+pub table Kind | title: Str {
+  hen          | "Hen"
+  duck         | "Duck"
+}
+
+pub data Egg { kind: Kind, seed: Int }

@@ -1,3 +1,4 @@
+import ./egg { Kind }
 import ./players { Habits, Sweep, hen }
 
 // Returns a game on the pulse's crest, whose shell is 4 thick and cracked along the beak's row, all
@@ -141,4 +142,33 @@ test "a hen's egg takes the time, and breaks in the way, that it always has" {
   expect game.time == time
   expect grid.all_spots.sum(spot => game.shell.at(spot).uncut * (spot.column * 9 + spot.row))
     == checksum
+}
+
+// The times on eggs 100 to 139. README.md gives the averages.
+fn trial(kind: Kind, habits: Habits) -> List<Duration> {
+  List.filled_by(40, at => {
+    var game = Game.new(Egg { kind, seed: 100 + at })
+    players.play(edit game, habits)
+    expect game.stage is :hatched
+    game.time
+  })
+}
+
+fn mean_tenths(times: [Duration]) -> Int { (times.sum(time => time.ms()) / times.size + 50) / 100 }
+
+const tenths_along_vein = 200
+
+test "a player who follows a duck's vein mostly earns silver" {
+  set_time_limit(240s)
+  times = trial(:duck, Habits { sweep: Sweep { route: :vein } })
+  expect mean_tenths(times) == tenths_along_vein
+  expect times.count(time => time < 25s) == 37
+}
+
+test "following the vein takes a fifth less time than keeping to any one row" {
+  set_time_limit(240s)
+  row = each(0..grid.rows)
+  tenths = mean_tenths(trial(:duck, Habits { sweep: Sweep { route: :row(row) } }))
+  expect tenths == [371, 338, 317, 308, 282, 315, 313, 336, 360][row]
+  expect 5 * tenths_along_vein <= 4 * tenths
 }

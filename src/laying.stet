@@ -2,18 +2,17 @@
 // times can be compared, but it lies in different places.
 import random { Rng }
 import ./egg { Kind }
-import ./grid { Row, Spot, all_spots, columns }
-import ./shell { Shell, Thickness }
+import ./grid { Spot, all_spots, columns }
+import ./shell { Shell, Thickness, max_thickness }
 
 // The cells are shared equally among these, from the thinnest patch to the thickest.
 const hen_thicknesses: [Thickness] = [2, 2, 3, 3, 4, 4, 5, 6, 7]
-const duck_thicknesses: [Thickness] = [6, 7]
 
-// The same for the cells of a duck's vein.
-const vein_thicknesses: [Thickness] = [2, 3, 3]
+const vein_thickness = 2
 
 // A vein falls and rises in turn, for an equal share of the way round each time.
 const vein_legs = 4
+const leg_columns = columns / vein_legs
 
 const patch_count = 40
 const patch_radius = 4
@@ -32,22 +31,19 @@ fn Patch.height_at(self, spot: Spot) -> F64 {
 fn edge_height(spot: Spot) -> F64 { 0.2 * F64((spot.row - grid.rows / 2).pow(2)) }
 
 pub fn lay(kind: Kind, edit rng: Rng) -> Shell {
-  spots = thinnest_first(edit rng)
-  var thickness_at = Map<Spot, Thickness>()
   match kind {
-    :hen => share(edit thickness_at, spots, hen_thicknesses)
+    :hen => {
+      thickness_at = scatter_patches(edit rng, hen_thicknesses)
+      Shell.new(spot => thickness_at[spot])
+    }
     :duck => {
       vein = wind_vein(edit rng)
-      share(edit thickness_at, spots.filter(spot => vein.has(spot)), vein_thicknesses)
-      share(edit thickness_at, spots.filter(spot => not vein.has(spot)), duck_thicknesses)
+      Shell.new(spot => if vein.has(spot) { vein_thickness } else { max_thickness })
     }
   }
-
-  Shell.new(spot => thickness_at[spot])
 }
 
-// Scatters patches over the map, and returns every spot in order of its height.
-fn thinnest_first(edit rng: Rng) -> List<Spot> {
+fn scatter_patches(edit rng: Rng, thicknesses: [Thickness]) -> Map<Spot, Thickness> {
   patches = List.filled_by(patch_count, _ => {
     Patch { center: all_spots[rng.below(all_spots.size)], height: 2.0 * rng.float() - 1.0 }
   })
@@ -56,13 +52,12 @@ fn thinnest_first(edit rng: Rng) -> List<Spot> {
     (spot, edge_height(spot) + patches.sum(patch => patch.height_at(spot)) + rng.float())
   })
 
-  heights.sorted_by(((_, height)) => height).map(((spot, _)) => spot)
-}
-
-fn share(edit thickness_at: Map<Spot, Thickness>, spots: [Spot], thicknesses: [Thickness]) {
-  for rank, spot in spots {
-    thickness_at[spot] = thicknesses[rank * thicknesses.size / spots.size]
+  var thickness_at = Map<Spot, Thickness>()
+  for rank, (spot, _) in heights.sorted_by(((_, height)) => height) {
+    thickness_at[spot] = thicknesses[rank * thicknesses.size / all_spots.size]
   }
+
+  thickness_at
 }
 
 // Returns a ring with one cell in each column. It turns in the top three rows and the bottom three,
@@ -74,12 +69,13 @@ fn wind_vein(edit rng: Rng) -> List<Spot> {
 
   var vein = List<Spot>(), tip = Spot { column: rng.below(columns), row: turns[0] }
   for leg in 0..vein_legs {
+    // Each slope is unbroken. A vein that lingered near the middle row would pay a player who never
+    // left it.
     drop = turns[(leg + 1) % vein_legs] - turns[leg]
-    var steps =
-      List.filled_by(columns / vein_legs, at => if at < drop.abs() { drop.sign() } else { 0 })
-    rng.shuffle(edit steps)
-    for down in steps {
-      tip = Spot { column: grid.wrap(tip.column + 1), row: Row(tip.row + down) }
+    slope_start = rng.between(0, leg_columns - drop.abs())
+    for step in 0..leg_columns {
+      down = if slope_start <= step < slope_start + drop.abs() { drop.sign() } else { 0 }
+      tip = Spot { column: grid.wrap(tip.column + 1), row: tip.row + down }
       vein.push(tip)
     }
   }

@@ -5,8 +5,7 @@ fn laid(kind: Kind, seed: Int) -> Shell {
 
 test "every new egg is whole, and has the same amount of shell as others of its kind" (seed: Int) {
   // How many cells there are of each thickness, from 1 to 7.
-  (kind, counts) =
-    each((Kind.hen, [0, 72, 72, 72, 36, 36, 36]), (:duck, [0, 12, 24, 0, 0, 144, 144]))
+  (kind, counts) = each((Kind.hen, [0, 72, 72, 72, 36, 36, 36]), (:duck, [0, 36, 0, 0, 0, 0, 288]))
   shell = laid(kind, seed)
   expect all_spots.all(spot => shell.at(spot).uncut == shell.at(spot).thickness)
   expect shell.holes().is_empty()

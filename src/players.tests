@@ -1,17 +1,17 @@
 // Players for tests. They press one key in every third tick.
 import ./egg { Egg, Kind }
 import ./game { Action, Game }
-import ./grid { Spot }
+import ./grid { Row, Spot }
 import ./shelf { Hatchling }
 import ./shell { Shell }
 
 pub fn hen(seed: Int) -> Egg { Egg { kind: :hen, seed } }
 pub fn duck(seed: Int) -> Egg { Egg { kind: :duck, seed } }
 
-pub type Route = middle_row | palest | darkest
+pub type Route = row(Row) | palest | darkest | vein
 
 // Works its way to the right, and pecks `gap` columns beyond the farthest crack.
-pub data Sweep { route: Route = :middle_row, gap: Int = 2 }
+pub data Sweep { route: Route = :row(grid.rows / 2), gap: Int = 2 }
 
 pub data Habits {
   // How it cuts until the bridges are marked. With none it follows the weakest ring from the start,
@@ -59,9 +59,15 @@ fn Sweep.next_cut(self, game: Game) -> Spot? {
     .filter(spot => spot.column == ahead.column and (tip is none or spot.distance(ahead) <= 1))
     .sorted_by(spot => spot.distance(ahead))
   match @route {
-    :middle_row => Spot { ..ahead, row: grid.rows / 2 }
+    // If it has been all the way round and there are still no marks, it fills in the gaps.
+    :row(row) => grid.all_spots
+      .filter(spot => spot.row == row and not game.shell.at(spot).is_cracked())
+      .min_by(spot => grid.wrap(spot.column - ahead.column))
     :palest => choices.min_by(spot => darkness(game.shell, spot))
     :darkest => choices.min_by(spot => -darkness(game.shell, spot))
+    :vein => grid.all_spots
+      .filter(spot => spot.column == ahead.column)
+      .min_by(spot => game.shell.at(spot).thickness)
   }
 }
 

@@ -10,7 +10,8 @@ pub const hole_force = 5
 const straight_odds = 2.0
 
 // Strikes one cell. Any force that's left after cracking it, or after opening a hole if it was
-// cracked already, is shared between two cracks that run to the left and to the right.
+// cracked already and may have one, is shared between two cracks that run to the left and to the
+// right.
 pub fn strike(edit shell: Shell, edit rng: Rng, spot: Spot, force: Size) {
   claim terminates
   claim has_not_healed(old shell, shell)
@@ -18,7 +19,7 @@ pub fn strike(edit shell: Shell, edit rng: Rng, spot: Spot, force: Size) {
 
   struck = shell.at(spot)
   var spare = shell.cut(spot, force)
-  if struck.is_cracked() and not struck.has_hole {
+  if struck.is_cracked() and not struck.has_hole and shell.allows_hole(spot) {
     if force < hole_force { return }
     shell.open_hole(spot)
     spare = force - hole_force

@@ -74,13 +74,36 @@ test "only a firm peck on a crack opens a hole" {
   expect struck_once(cracked, 1, middle, hole_force).holes() == [middle]
 }
 
+test "where there are pores, a peck on any other crack is like a peck on a hole" (
+  seed: Int,
+  force: u8,
+) {
+  plain = struck_once(Shell.new(_ => 3), seed, middle, 3)
+  holed = struck_once(struck_once(plain, seed, middle, hole_force), seed, middle, Size(force))
+
+  cracked = struck_once(Shell.new(_ => 3, [Spot { column: 19, row: 3 }]), seed, middle, 3)
+  after = struck_once(cracked, seed, middle, Size(force))
+  expect after.holes().is_empty()
+  expect all_spots.all(spot => after.at(spot).uncut == holed.at(spot).uncut)
+}
+
+test "a pore breaks and opens just as a cell of a hen's egg does" (seed: Int, forces: [u8]) {
+  var plain = Shell.new(_ => 6), porous = Shell.new(_ => 6, [middle])
+  for force in forces {
+    plain = struck_once(plain, seed, middle, Size(force))
+    porous = struck_once(porous, seed, middle, Size(force))
+    expect all_spots.all(spot => plain.at(spot) == porous.at(spot))
+  }
+}
+
 fn turned(spot: Spot, turn: Column) -> Spot {
   Spot { ..spot, column: (spot.column + turn) % columns }
 }
 
 test "it makes no difference where the seam is" (egg: Egg, turn: Column, pecks: [(Spot, u8)]) {
   var rng = random.new(egg.seed), shell = laying.lay(egg.kind, edit rng)
-  var twin = Shell.new(spot => shell.at(turned(spot, turn)).thickness), twin_rng = copy rng
+  pores = all_spots.filter(spot => shell.pores.has(turned(spot, turn)))
+  var twin = Shell.new(spot => shell.at(turned(spot, turn)).thickness, pores), twin_rng = copy rng
   for (spot, force) in pecks {
     strike(edit shell, edit rng, turned(spot, turn), Size(force))
     strike(edit twin, edit twin_rng, spot, Size(force))

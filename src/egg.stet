@@ -3,6 +3,7 @@
 pub table Kind | title: Str {
   hen          | "Hen"
   duck         | "Duck"
+  goose        | "Goose"
 }
 
 pub data Egg { kind: Kind, seed: Int }

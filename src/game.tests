@@ -1,5 +1,5 @@
 import ./egg { Kind }
-import ./players { Habits, Sweep, hen }
+import ./players { Habits, Sweep, goose, hen }
 
 // Returns a game on the pulse's crest, whose shell is 4 thick and cracked along the beak's row, all
 // but the first `bridges` columns.
@@ -73,6 +73,29 @@ test "the chick breathes from every hole, even across the seam" {
   breath = game.chick.breath
   game.tick()
   expect game.air() == 7 + 8 and game.chick.breath == breath + 15 - 4
+}
+
+// Rests until a peck would have this force, and then makes it.
+fn Game.peck_with(edit self, force: Int, spot: Spot) {
+  (@chick, @beak) = (Chick.new(), spot)
+  while @chick.force(:peck) != force { @tick() }
+  @act(:peck)
+}
+
+test "a goose gets air only by a firm peck on a cracked pore" {
+  var game = Game.new(goose(each(1, 2, 3)))
+  start = game.beak
+  for _ in 0..2 { game.peck_with(16, start) }
+  expect game.chick.strength == 800 and game.shell.holes().is_empty()
+
+  pore = game.shell.pores[each(0..4)]
+  game = Game.new(game.egg)
+  game.peck_with(16, pore)
+  expect game.shell.at(pore).is_cracked() and game.air() == 0
+  game.peck_with(4, pore)
+  expect game.shell.holes().is_empty() and game.air() == 0
+  game.peck_with(5, pore)
+  expect game.shell.holes() == [pore] and game.air() == 8
 }
 
 test "a dozing chick does nothing" (action: Action) {
@@ -149,7 +172,7 @@ fn trial(kind: Kind, habits: Habits) -> List<Duration> {
   List.filled_by(40, at => {
     var game = Game.new(Egg { kind, seed: 100 + at })
     players.play(edit game, habits)
-    expect game.stage is :hatched
+    expect game.stage is :hatched and (habits.opens_holes or game.shell.holes().is_empty())
     game.time
   })
 }
@@ -171,4 +194,13 @@ test "following the vein takes a fifth less time than keeping to any one row" {
   tenths = mean_tenths(trial(:duck, Habits { sweep: Sweep { route: :row(row) } }))
   expect tenths == [371, 338, 317, 308, 282, 315, 313, 336, 360][row]
   expect 5 * tenths_along_vein <= 4 * tenths
+}
+
+test "opening a goose's pores takes a fifth less time than opening none, and mostly earns silver" {
+  set_time_limit(360s)
+  with_pores = trial(:goose, Habits { sweep: Sweep {} })
+  without = trial(:goose, Habits { sweep: Sweep {}, opens_holes: false })
+  expect 5 * mean_tenths(with_pores) <= 4 * mean_tenths(without)
+  expect (mean_tenths(with_pores), mean_tenths(without)) == (343, 628)
+  expect with_pores.all(time => time < 45s)
 }

@@ -7,12 +7,17 @@ import ./shell { Shell, Thickness, max_thickness }
 
 // The cells are shared equally among these, from the thinnest patch to the thickest.
 const hen_thicknesses: [Thickness] = [2, 2, 3, 3, 4, 4, 5, 6, 7]
+const goose_thicknesses: [Thickness] = [4, 5, 5, 6, 6, 6, 7, 7, 7]
 
 const vein_thickness = 2
 
 // A vein falls and rises in turn, for an equal share of the way round each time.
 const vein_legs = 4
 const leg_columns = columns / vein_legs
+
+const pore_count = 4
+const min_pore_gap = 6
+const pore_rows: [grid.Row] = [1, 2, 3, 5, 6, 7]
 
 const patch_count = 40
 const patch_radius = 4
@@ -39,6 +44,10 @@ pub fn lay(kind: Kind, edit rng: Rng) -> Shell {
     :duck => {
       vein = wind_vein(edit rng)
       Shell.new(spot => if vein.has(spot) { vein_thickness } else { max_thickness })
+    }
+    :goose => {
+      thickness_at = scatter_patches(edit rng, goose_thicknesses)
+      Shell.new(spot => thickness_at[spot], place_pores(edit rng))
     }
   }
 }
@@ -81,4 +90,17 @@ fn wind_vein(edit rng: Rng) -> List<Spot> {
   }
 
   vein
+}
+
+// Each pore has an equal share of the way round, and keeps clear of the next one's.
+fn place_pores(edit rng: Rng) -> List<Spot> {
+  share = columns / pore_count
+  first_column = rng.below(columns)
+  var pores = List<Spot>()
+  for pore in 0..pore_count {
+    column = grid.wrap(first_column + pore * share + rng.between(0, share - min_pore_gap))
+    pores.push(Spot { column, row: pore_rows[rng.below(pore_rows.size)] })
+  }
+
+  pores
 }

@@ -5,7 +5,11 @@ fn laid(kind: Kind, seed: Int) -> Shell {
 
 test "every new egg is whole, and has the same amount of shell as others of its kind" (seed: Int) {
   // How many cells there are of each thickness, from 1 to 7.
-  (kind, counts) = each((Kind.hen, [0, 72, 72, 72, 36, 36, 36]), (:duck, [0, 36, 0, 0, 0, 0, 288]))
+  (kind, counts) = each(
+    (Kind.hen, [0, 72, 72, 72, 36, 36, 36]),
+    (:duck, [0, 36, 0, 0, 0, 0, 288]),
+    (:goose, [0, 0, 0, 36, 72, 108, 108]),
+  )
   shell = laid(kind, seed)
   expect all_spots.all(spot => shell.at(spot).uncut == shell.at(spot).thickness)
   expect shell.holes().is_empty()
@@ -42,4 +46,16 @@ test "a duck's vein winds over at least five rows, and closes across the seam" (
 
 test "a vein's course differs between eggs" {
   expect Set.of(List.filled_by(40, at => vein_of(100 + at))).size == 40
+}
+
+test "only a goose has pores: four, off the middle row, and six columns apart either way" (
+  seed: Int,
+) {
+  expect laid(:hen, seed).pores.is_empty() and laid(:duck, seed).pores.is_empty()
+
+  pores = laid(:goose, seed).pores
+  expect pores.size == 4 and pores.all(pore => pore.row != 4)
+  for at, pore in pores {
+    expect pores[..at].all(other => 6 <= (pore.column - other.column).abs() <= 30)
+  }
 }

@@ -191,7 +191,7 @@ test "any other word for a kind is refused, with the kinds' names, and no shelf 
   run_as_written()
   Env.arguments += ["--kind", each("swan", "", "Hen", "du", "1")]
   expect main() == 2 and io.list_names(".").is_empty()
-  expect Kind.all.all(kind => Log.lines.join("\n").contains(kind.name))
+  expect ["hen", "duck", "goose"].all(name => Log.lines.join("\n").contains(name))
 }
 
 test "a shelf file with a wrong byte is refused, or still has every chick" (at: u16, byte: u8) {

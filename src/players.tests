@@ -7,6 +7,7 @@ import ./shell { Shell }
 
 pub fn hen(seed: Int) -> Egg { Egg { kind: :hen, seed } }
 pub fn duck(seed: Int) -> Egg { Egg { kind: :duck, seed } }
+pub fn goose(seed: Int) -> Egg { Egg { kind: :goose, seed } }
 
 pub type Route = row(Row) | palest | darkest | vein
 
@@ -87,6 +88,19 @@ fn next_cut(game: Game, habits: Habits) -> Spot? {
   })
 }
 
+// Where to open a hole before the next cut, if anywhere.
+fn next_hole(game: Game) -> Spot? {
+  is_on_crack = game.shell.at(game.beak).is_cracked()
+  if game.shell.pores.is_empty() {
+    return if is_on_crack and game.air() < 5 and game.chick.breath < 750 { game.beak } else { none }
+  }
+
+  // It opens each pore as it comes near.
+  game.shell.pores.first_where(
+    pore => not game.shell.at(pore).has_hole and pore.distance(game.beak) <= 3
+  )
+}
+
 pub fn choose(game: Game, habits: Habits) -> Action? {
   chick = game.chick
   is_on_time = habits.min_pulse <= chick.pulse() <= habits.max_pulse
@@ -95,12 +109,13 @@ pub fn choose(game: Game, habits: Habits) -> Action? {
     return if is_ready { :push } else { none }
   }
 
-  wants_hole = habits.opens_holes and game.air() < 5 and chick.breath < 750
-  is_on_crack = game.shell.at(game.beak).is_cracked()
-  if not (wants_hole and is_on_crack)
-      and toward(game.beak, try next_cut(game, habits)) is some(move) {
-    return move
+  target = if habits.opens_holes and next_hole(game) is some(hole) {
+    hole
+  } else {
+    try next_cut(game, habits)
   }
+
+  if toward(game.beak, target) is some(move) { return move }
 
   if is_on_time and chick.can(:peck) and chick.strength >= habits.peck_strength {
     :peck
@@ -125,7 +140,7 @@ pub fn hatchling(time: Duration, kind: Kind = :hen) -> Hatchling {
     seed: 0,
     time,
     hatched_at: Moment.epoch(),
-    shell: Shell.new(_ => 4),
+    shell: Shell.new(_ => 4, if kind is :goose { Game.new(goose(0)).shell.pores } else { [] }),
     rim: [4; grid.columns],
   }
 }

@@ -17,7 +17,7 @@ pub data Hatchling {
   hatched_at: Moment,
   shell: Shell,
   rim: [Row; columns],
-} where time >= 0s
+} where time >= 0s, (kind == :goose) != shell.pores.is_empty()
 
 pub fn Hatchling.egg(self) -> Egg { Egg { kind: @kind, seed: @seed } }
 

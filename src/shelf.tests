@@ -43,6 +43,41 @@ test "a file that's cut short isn't taken for a shelf with fewer chicks" {
   for size in 0..whole.size { expect decode(whole[..size]) fails Unreadable {} }
 }
 
+// These are saved as a Shelf is, but none of its rules hold for them.
+data LooseShell { cells: [[shell.Cell; grid.rows]; columns], pores: List<grid.Spot> }
+
+data LooseHatchling {
+  kind: Kind,
+  seed: Int,
+  time: Duration,
+  hatched_at: Moment,
+  shell: LooseShell,
+  rim: [Row; columns],
+}
+
+data LooseShelf { hatchlings: List<LooseHatchling> }
+LooseShelf is Bytes
+
+test "a file is refused if a goose has a hole that's in no pore, or another kind has pores" {
+  var goose_shelf = Shelf.new()
+  goose_shelf.add(hatchling(9s, :goose))
+  var loose = bytes.try_decode<LooseShelf>(bytes.encode(goose_shelf)) else panic("it's a shelf")
+  edit chick = loose.hatchlings[0]
+  pore = chick.shell.pores[0]
+  hole = shell.Cell { thickness: 4, uncut: 0, has_hole: true }
+  chick.shell.cells[pore.column][pore.row] = hole
+  expect decode(bytes.encode(loose)).hatchlings[0].shell.holes() == [pore]
+
+  edit damaged = loose.hatchlings[0]
+  match each(0..3) {
+    0 => damaged.shell.cells[pore.column][4] = hole
+    1 => damaged.shell.pores.clear()
+    else => damaged.kind = :hen
+  }
+
+  expect decode(bytes.encode(loose)) fails Unreadable {}
+}
+
 test "a shelf that can't be opened isn't taken for an empty one" {
   save("shelf", hatchling(30s))
   Fs.denied = ["shelf"]

@@ -13,27 +13,35 @@ pub data Cell { thickness: Thickness, uncut: Size, has_hole: Bool = false }
 
 pub fn Cell.is_cracked(self) -> Bool { @uncut == 0 }
 
-pub type Shell { cells: [[Cell; rows]; columns] }
+// A shell that has pores can have holes only there. One with none can have them anywhere.
+pub type Shell { cells: [[Cell; rows]; columns], pub readonly pores: List<Spot> = [] }
+  claim @pores.is_empty() or every column in 0..columns {
+    every row in 0..rows {
+      if @cells[column][row].has_hole { @pores.has(Spot { column, row }) }
+    }
+  }
   claim every method { has_not_healed(old self, self) }
 
 pub Shell is Bytes
 
 pub spec fn has_not_healed(before: Shell, after: Shell) -> Bool {
-  every spot: Spot {
+  after.pores == before.pores and every spot: Spot {
     was = before.at(spot)
     now = after.at(spot)
     now.thickness == was.thickness and now.uncut <= was.uncut and (now.has_hole or not was.has_hole)
   }
 }
 
-pub fn Shell.new(thickness_at: fn(Spot) -> Thickness) -> Shell {
+pub fn Shell.new(thickness_at: fn(Spot) -> Thickness, pores: [Spot] = []) -> Shell {
+  claim result.pores == pores
+
   var cells = [[Cell { thickness: 1, uncut: 1 }; rows]; columns]
   for spot in grid.all_spots {
     thickness = thickness_at(spot)
     cells[spot.column][spot.row] = Cell { thickness, uncut: thickness }
   }
 
-  Shell { cells }
+  Shell { cells, pores }
 }
 
 pub fn Shell.at(self, spot: Spot) -> Cell { @cells[spot.column][spot.row] }
@@ -50,8 +58,11 @@ pub fn Shell.cut(edit self, spot: Spot, force: Size) -> Size {
   force - depth
 }
 
+pub fn Shell.allows_hole(self, spot: Spot) -> Bool { @pores.is_empty() or @pores.has(spot) }
+
 pub fn Shell.open_hole(edit self, spot: Spot) {
   require @at(spot).is_cracked()
+  proved require @allows_hole(spot)
 
   @cells[spot.column][spot.row].has_hole = true
 }

@@ -52,22 +52,37 @@ fn draw_map(edit frame: Frame, game: Game) {
   bridges = game.weakest.bridges(game.shell)
   if bridges.size <= grid.columns / 2 {
     for spot in bridges {
-      shell_map.mark(edit frame, map_top, spot, "={game.shell.at(spot).uncut}", bridge_style)
+      shell_map.mark(
+        edit frame,
+        map_top,
+        game.shell,
+        spot,
+        "={game.shell.at(spot).uncut}",
+        bridge_style,
+      )
     }
   }
 
   if recent_news(game, flash_time) is some(:pecked(peck)) {
     for spot in peck.cracked {
       glyph = shell_map.glyph(game.shell, spot)
-      shell_map.mark(edit frame, map_top, spot, glyph, ink(paint.night, paint.yolk, bold: true))
+      shell_map.mark(
+        edit frame,
+        map_top,
+        game.shell,
+        spot,
+        glyph,
+        ink(paint.night, paint.yolk, bold: true),
+      )
     }
   }
 
   // The beak shows the pulse too, so that the player can keep their eyes on the map.
   color = pulse_color(game.chick.pulse())
-  shell_map.mark(edit frame, map_top, game.beak, "><", ink(paint.night, color, bold: true))
+  column = shell_map.screen_column(game.beak.column)
+  frame.put(column, map_top + game.beak.row, "><", ink(paint.night, color, bold: true))
   pointer = if game.chick.pulse() == 100 { "▼▼" } else { "▽▽" }
-  frame.put(shell_map.screen_column(game.beak.column), map_top - 1, pointer, ink(color))
+  frame.put(column, map_top - 1, pointer, ink(color))
 }
 
 fn draw_legend(edit frame: Frame) {
@@ -123,7 +138,9 @@ fn draw_bar(edit frame: Frame, row: Int, title: Str, amount: Int, full: Int, col
 
 fn under_beak(game: Game) -> Text {
   cell = game.shell.at(game.beak)
-  if cell.has_hole {
+  if game.shell.has_closed_pore(game.beak) {
+    if cell.is_cracked() { "cracked pore" } else { "on pore {cell.uncut}" }
+  } else if cell.has_hole {
     "on a hole"
   } else if cell.is_cracked() {
     "on a crack"

@@ -1,5 +1,6 @@
+import ./egg { Egg }
 import ./maps
-import ./players { Habits, hen }
+import ./players { Habits, goose, hen }
 
 // The tests expect these to reach each rule's boundary. If the forces change, others may be needed.
 const eggs = [0, 1, 2, 3]
@@ -11,10 +12,10 @@ fn screen(game: Game) -> Text {
 }
 
 // Returns the game as it was before each peck and push of a player who cuts a whole ring.
-fn moments(seed: Int) -> List<Game> {
-  var game = Game.new(hen(seed)), seen = List<Game>()
+fn moments(egg: Egg, opens_holes: Bool = true) -> List<Game> {
+  var game = Game.new(egg), seen = List<Game>()
   while game.stage is not :hatched {
-    if players.choose(game, Habits { breaks_bridges: false }) is some(action) {
+    if players.choose(game, Habits { breaks_bridges: false, opens_holes }) is some(action) {
       if action is :peck | :push { seen.push(game) }
       game.act(action)
     }
@@ -28,7 +29,7 @@ fn moments(seed: Int) -> List<Game> {
 test "the map shows each cell as it is, and marks the bridges once 18 or fewer are left" {
   set_time_limit(120s)
   var counts = Set<Int>()
-  for game in eggs.flat_map(seed => moments(seed)) {
+  for game in eggs.flat_map(seed => moments(hen(seed))) {
     bridges = Set.of(game.weakest.spots.filter(spot => game.shell.at(spot).uncut > 0))
     counts.add(bridges.size)
     for spot, drawn in maps.cells(screen(game), map_top) {
@@ -49,10 +50,45 @@ test "the map shows each cell as it is, and marks the bridges once 18 or fewer a
   expect counts.has(0) and counts.has(18) and counts.has(19)
 }
 
+test "a pore can be seen without color, whether it's whole, cracked or a bridge" {
+  set_time_limit(120s)
+  var states = Set<Text>()
+  for game in moments(goose(4), opens_holes: false) + moments(goose(4)) {
+    bridges = game.weakest.bridges(game.shell)
+    for spot, drawn in maps.cells(screen(game), map_top) {
+      (cell, is_pore) = (game.shell.at(spot), game.shell.pores.has(spot))
+      if spot == game.beak { continue }
+      expect (drawn.starts_with("@") or drawn == "()") == is_pore
+      expect (drawn == "()") == cell.has_hole
+      if not is_pore or cell.has_hole { continue }
+
+      is_bridge = bridges.size <= 18 and bridges.has(spot)
+      expect (drawn == "@{cell.uncut}") == is_bridge
+      expect "─│\u{2571}\u{2572}╴<".contains(drawn[1..]) == cell.is_cracked()
+      states.add(if is_bridge { "bridge" } else if cell.is_cracked() { "cracked" } else { "whole" })
+    }
+  }
+
+  expect states.size == 3
+}
+
+test "the gauges follow a pore from whole to open" {
+  var game = Game.new(goose(1))
+  pore = game.shell.pores[0]
+  while players.toward(game.beak, pore) is some(move) { game.act(move) }
+  while game.chick.force(:peck) < 16 { game.tick() }
+  expect screen(game).contains("peck 16, on pore {game.shell.at(pore).thickness}\n")
+
+  game.act(:peck)
+  expect screen(game).contains(", cracked pore\n") and screen(game).contains(", no fresh air\n")
+  game.act(:peck)
+  expect screen(game).contains(", on a hole\n") and screen(game).contains(", fresh air\n")
+}
+
 test "a push on the green goes as the screen said that it would" {
   set_time_limit(120s)
   var ties = 0
-  for game in eggs.flat_map(seed => moments(seed)) {
+  for game in eggs.flat_map(seed => moments(hen(seed))) {
     if game.chick.pulse() < 100 { continue }
     var pushed = copy game
     pushed.act(:push)

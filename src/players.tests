@@ -28,7 +28,7 @@ pub data Habits {
   breaks_bridges: Bool = true,
 }
 
-fn toward(beak: Spot, target: Spot) -> Action? {
+pub fn toward(beak: Spot, target: Spot) -> Action? {
   if beak.column != target.column {
     if grid.wrap(target.column - beak.column) <= grid.columns / 2 { :right } else { :left }
   } else if beak.row != target.row {

@@ -65,7 +65,7 @@ fn draw_map(edit frame: Frame, hatchling: Hatchling) {
 
   // The rim has only one of the ring's cells in each column, so it may leave out a bridge.
   for spot in ring.weakest(hatchling.shell).bridges(hatchling.shell) {
-    shell_map.mark(edit frame, map_top, spot, "xx", ink(cream, paint.alarm))
+    shell_map.mark(edit frame, map_top, hatchling.shell, spot, "xx", ink(cream, paint.alarm))
   }
 }
 

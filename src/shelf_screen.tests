@@ -1,7 +1,7 @@
 import ./game { Game }
 import ./grid { Spot }
 import ./maps
-import ./players { Habits, hen }
+import ./players { Habits, goose, hen }
 import ./shelf { Shelf }
 
 fn screen(hatchlings: [Hatchling], selected: Int) -> Text {
@@ -25,6 +25,24 @@ test "an xx marks each bridge that the push snapped, and nothing else" {
   expect marked.sum(spot => game.shell.at(spot).uncut) == game.weakest.hold
   expect marked.is_empty() != breaks_bridges
   expect cells.all((spot, drawn) => drawn == "xx" or drawn == shell_map.glyph(game.shell, spot))
+}
+
+test "a goose's unrolled shell shows its pores, whether they were opened, snapped or left" {
+  set_time_limit(120s)
+  var marks = Set<Text>()
+  for opens_holes in [true, false] {
+    var game = Game.new(goose(4))
+    pores = game.shell.pores
+    players.play(edit game, Habits { opens_holes })
+    bridges = game.weakest.bridges(game.shell)
+    for spot, drawn in maps.cells(screen([Hatchling.of(game, Moment.epoch())], 0), map_top) {
+      expect (drawn.starts_with("@") or drawn == "()") == pores.has(spot)
+      expect drawn.ends_with("x") == bridges.has(spot)
+      marks.add(drawn)
+    }
+  }
+
+  expect marks.has("()") and marks.has("@x")
 }
 
 test "every chick can be seen, with its own egg, time and shell" {

@@ -58,6 +58,10 @@ pub fn Shell.cut(edit self, spot: Spot, force: Size) -> Size {
   force - depth
 }
 
+pub fn Shell.has_closed_pore(self, spot: Spot) -> Bool {
+  @pores.has(spot) and not @at(spot).has_hole
+}
+
 pub fn Shell.allows_hole(self, spot: Spot) -> Bool { @pores.is_empty() or @pores.has(spot) }
 
 pub fn Shell.open_hole(edit self, spot: Spot) {

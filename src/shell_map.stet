@@ -15,6 +15,10 @@ const crack_color = rgb(46, 26, 24)
 // Thicker shell has more speckles, so the map can be read without color.
 const speckles: [Str; max_thickness] = ["  ", "  ", " .", " :", ".:", "::", "##"]
 
+// This takes the place of the left half of a pore that hasn't been opened.
+const pore_sign = "@"
+const pore_style = ink(paint.night, paint.sky, bold: true)
+
 const rising = "\u{2571}"
 const falling = "\u{2572}"
 
@@ -22,7 +26,7 @@ pub fn screen_column(column: grid.Column) -> Int { left + 2 * column }
 
 pub fn draw(edit frame: Frame, top: Int, shell: Shell) {
   for spot in grid.all_spots {
-    frame.put(screen_column(spot.column), top + spot.row, glyph(shell, spot), style(shell.at(spot)))
+    mark(edit frame, top, shell, spot, glyph(shell, spot), style(shell.at(spot)))
   }
 
   for row in 0..rows {
@@ -36,11 +40,14 @@ fn draw_beyond_seam(edit frame: Frame, column: Int, top: Int, shell: Shell, spot
   (color, background) = colors(shell.at(spot))
   faded = ink(color.toward(paint.night, 45), background.toward(paint.night, 45))
   frame.put(column, top + spot.row, glyph(shell, spot), faded)
+  if shell.has_closed_pore(spot) { frame.put(column, top + spot.row, pore_sign, faded) }
 }
 
-// Draws over one cell of a map that has been drawn already.
-pub fn mark(edit frame: Frame, top: Int, spot: Spot, text: Str, mark_style: Style) {
-  frame.put(screen_column(spot.column), top + spot.row, text, mark_style)
+// Draws one cell, perhaps over a map that has been drawn already. A pore shows through any mark.
+pub fn mark(edit frame: Frame, top: Int, shell: Shell, spot: Spot, text: Str, mark_style: Style) {
+  (column, row) = (screen_column(spot.column), top + spot.row)
+  frame.put(column, row, text, mark_style)
+  if shell.has_closed_pore(spot) { frame.put(column, row, pore_sign, pore_style) }
 }
 
 pub fn append_legend(edit frame: Frame) {
@@ -128,4 +135,13 @@ test "thicker shell has more speckles" {
   shell = Shell.new(spot => min(spot.column + 2, max_thickness))
   expect List.filled_by(6, column => glyph(shell, Spot { column, row: 0 })).join("")
     == "   . :.:::##"
+}
+
+test "a pore is drawn beyond the seam too" {
+  pores = [Spot { column: 0, row: 1 }, Spot { column: 35, row: 2 }]
+  var frame = Frame.new((80, rows))
+  draw(edit frame, 0, Shell.new(_ => 4, pores))
+  lines = frame.text().lines().map(line => copy line)
+  expect lines[1].starts_with("  :┊@: :") and lines[1].ends_with(" : :┊@:")
+  expect lines[2].starts_with(" @:┊ : :") and lines[2].ends_with(" :@:┊ :")
 }

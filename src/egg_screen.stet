@@ -1,8 +1,10 @@
 // The screen for a chick that's still inside: the map, its gauges and a line of advice.
 import extra/tui { Frame }
 import ./chick { Chick, pulse_wave }
+import ./egg { Kind }
 import ./game { Game, News, gives_way }
 import ./grid
+import ./laying
 import ./paint { Rgb, cream, ink, muted }
 import ./portrait
 import ./shell_map
@@ -22,7 +24,22 @@ const low_strength = 400
 const loose_cap_advice = "The cap is loose. Push on the green with Enter!"
 
 // The hold at which its bar is full, which is about that of a whole shell.
-const full_hold = 96
+table full_hold(kind: Kind) -> Int {
+  :hen   => 96
+  :duck  => 72
+  :goose => 180
+}
+
+table opening_advice(kind: Kind) -> Str {
+  :hen   => "Cut a ring along the middle row."
+  :duck  => "Cut a ring along the pale vein."
+  :goose => "Cut a ring, and open each @ pore for air."
+}
+
+table breath_advice(kind: Kind) -> Str {
+  :hen or :duck => "Peck on a crack to open an air hole."
+  :goose        => "Crack an @ pore, and peck it open."
+}
 
 pub fn draw(edit frame: Frame, game: Game, best_time: Duration?) {
   frame.put(4, 0, "OUT OF THE EGG", ink(paint.yolk, bold: true))
@@ -31,10 +48,10 @@ pub fn draw(edit frame: Frame, game: Game, best_time: Duration?) {
   draw_map(edit frame, game)
   portrait.draw_egg(edit frame, 4, 19, game.shell, game.egg.seed, game.beak)
   draw_gauges(edit frame, game)
-  draw_legend(edit frame)
+  draw_legend(edit frame, game.egg.kind)
 
   (line, color) = advice(game)
-  frame.put(gauges_left, 20, line, ink(color))
+  frame.put(min(gauges_left, frame.columns - 1 - line.size), 20, line, ink(color))
   paint.put_keys(edit frame, 4, 23, [
     ("←→", "turn"),
     ("↑↓", "aim"),
@@ -85,9 +102,9 @@ fn draw_map(edit frame: Frame, game: Game) {
   frame.put(column, map_top - 1, pointer, ink(color))
 }
 
-fn draw_legend(edit frame: Frame) {
+fn draw_legend(edit frame: Frame, kind: Kind) {
   frame.put(4, 22, "", ink(muted))
-  shell_map.append_legend(edit frame)
+  shell_map.append_legend(edit frame, kind)
   frame.append("=3", bridge_style)
   frame.append(" bridge   ", ink(muted))
   frame.append("><", ink(paint.night, pulse_color(100), bold: true))
@@ -115,7 +132,7 @@ fn draw_gauges(edit frame: Frame, game: Game) {
   frame.append("  {body.breath / 10}%, {air_quality(game.air())}", ink(muted))
 
   hold_color = if is_ready_to_push(game) { paint.leaf } else { paint.orange }
-  draw_bar(edit frame, 18, "Bridges", game.weakest.hold, full_hold, hold_color)
+  draw_bar(edit frame, 18, "Bridges", game.weakest.hold, full_hold(game.egg.kind), hold_color)
   frame.append("  hold {game.weakest.hold}, best push {body.peak_force(:push)}", ink(muted))
 }
 
@@ -144,9 +161,15 @@ fn under_beak(game: Game) -> Text {
     "on a hole"
   } else if cell.is_cracked() {
     "on a crack"
+  } else if is_on_vein(game) {
+    "on vein {cell.uncut}"
   } else {
     "on shell {cell.uncut}"
   }
+}
+
+fn is_on_vein(game: Game) -> Bool {
+  game.egg.kind is :duck and game.shell.at(game.beak).thickness == laying.vein_thickness
 }
 
 fn air_quality(air: Size) -> Str {
@@ -183,11 +206,12 @@ fn recent_news(game: Game, max_age: Duration) -> News? {
 
 fn advice(game: Game) -> (Text, Rgb) {
   if game.stage is :waiting {
-    return ("Cut a ring around the egg. Peck when the beak turns green.", cream)
+    return ("{opening_advice(game.egg.kind)} Peck when the beak turns green.", cream)
   }
 
   if game.chick.is_dozing() {
-    return ("Zzz... out of breath. Air holes keep a chick awake.", paint.alarm)
+    openings = if game.egg.kind is :goose { "Open pores" } else { "Air holes" }
+    return ("Zzz... out of breath. {openings} keep a chick awake.", paint.alarm)
   }
 
   if is_ready_to_push(game) { return (loose_cap_advice, paint.leaf) }
@@ -202,7 +226,7 @@ fn advice(game: Game) -> (Text, Rgb) {
   }
 
   if game.chick.breath < low_breath and game.air() <= chick.breath_per_tick {
-    return ("Short of breath! Peck on a crack to open an air hole.", paint.alarm)
+    return ("Short of breath! {breath_advice(game.egg.kind)}", paint.alarm)
   }
 
   if game.yields_to(chick.Effort.push.max_force) {
@@ -213,7 +237,16 @@ fn advice(game: Game) -> (Text, Rgb) {
     return ("A tired chick pecks feebly. Rest for a beat or two.", paint.orange)
   }
 
-  if news is some(:pecked(peck)) { (describe(peck), cream) } else { ("", cream) }
+  if game.shell.has_closed_pore(game.beak) and game.shell.at(game.beak).is_cracked() {
+    return ("This pore is cracked. A firm peck will open it.", paint.sky)
+  }
+
+  if news is some(:pecked(peck)) { return (describe(peck), cream) }
+  if game.egg.kind is :duck and not is_on_vein(game) {
+    return ("Cracks run far only in the pale vein.", cream)
+  }
+
+  ("", cream)
 }
 
 fn describe(peck: game.Peck) -> Text {

@@ -1,6 +1,6 @@
 import ./egg { Egg }
 import ./maps
-import ./players { Habits, goose, hen }
+import ./players { Habits, duck, goose, hen }
 
 // The tests expect these to reach each rule's boundary. If the forces change, others may be needed.
 const eggs = [0, 1, 2, 3]
@@ -81,6 +81,7 @@ test "the gauges follow a pore from whole to open" {
 
   game.act(:peck)
   expect screen(game).contains(", cracked pore\n") and screen(game).contains(", no fresh air\n")
+  expect screen(game).contains("This pore is cracked.")
   game.act(:peck)
   expect screen(game).contains(", on a hole\n") and screen(game).contains(", fresh air\n")
 }
@@ -157,6 +158,49 @@ test "a peck's report counts only the cells that it cracked" {
 
   game.act(:peck)
   expect screen(game).contains("A tired chick pecks feebly.")
+}
+
+test "the opening advice gives the kind's trick, and the legend has what's in its shell" {
+  (kind, trick, legend) = each(
+    (Kind.hen, "middle row", "thin    . :.:::## thick   ── crack   () air hole"),
+    (:duck, "pale vein", "   pale vein   ## thick   ── crack   () air hole"),
+    (:goose, "pore for air", "thin  :.:::## thick   ── crack   @ pore   () opened"),
+  )
+
+  lines = screen(Game.new(Egg { kind, seed: 1 })).lines().map(line => copy line)
+  expect lines[20].trim().starts_with("Cut a ring") and lines[20].contains(trick)
+  expect lines[20].ends_with("Peck when the beak turns green.")
+  expect lines[22] == "    {legend}   =3 bridge   >< beak"
+}
+
+test "a goose that's short of breath is sent to a pore, and another chick to any crack" {
+  kind = each(Kind.all)
+  var game = Game.new(Egg { kind, seed: 1 })
+  game.act(:up)
+  for start in ["Short of breath!", "Zzz"] {
+    while not advice(game).0.starts_with(start) { game.tick() }
+    expect advice(game).0.contains(if kind is :goose { "pore" } else { "hole" })
+  }
+}
+
+test "a duck is told when it's off the vein" {
+  var game = Game.new(duck(1)), rows_on_vein = 0
+  for _ in 0..4 { game.act(:up) }
+  for _ in 0..grid.rows {
+    is_pale = game.shell.at(game.beak).thickness == 2
+    expect screen(game).contains(if is_pale { "on vein 2\n" } else { "on shell 7\n" })
+    expect screen(game).contains("only in the pale vein") != is_pale
+    if is_pale { rows_on_vein += 1 }
+    game.act(:down)
+  }
+
+  expect rows_on_vein == 1
+}
+
+test "the bridges' bar starts about full, and has room to show the first cuts, in every kind" {
+  kind = each(Kind.all)
+  mean_hold = List.filled_by(10, seed => Game.new(Egg { kind, seed }).weakest.hold).sum() / 10
+  expect (mean_hold - full_hold(kind)).abs() <= full_hold(kind) / 10
 }
 
 test air_quality {

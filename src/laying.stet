@@ -9,7 +9,7 @@ import ./shell { Shell, Thickness, max_thickness }
 const hen_thicknesses: [Thickness] = [2, 2, 3, 3, 4, 4, 5, 6, 7]
 const goose_thicknesses: [Thickness] = [4, 5, 5, 6, 6, 6, 7, 7, 7]
 
-const vein_thickness = 2
+pub const vein_thickness = 2
 
 // A vein falls and rises in turn, for an equal share of the way round each time.
 const vein_legs = 4

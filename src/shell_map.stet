@@ -1,6 +1,8 @@
 // Draws the unrolled shell. A cell is two characters wide, so that it's about square.
 import extra/tui { Frame, Style }
+import ./egg { Kind }
 import ./grid { Spot, columns, rows }
+import ./laying
 import ./paint { ink, rgb }
 import ./shell { Cell, Shell, Thickness, max_thickness }
 
@@ -50,17 +52,43 @@ pub fn mark(edit frame: Frame, top: Int, shell: Shell, spot: Spot, text: Str, ma
   if shell.has_closed_pore(spot) { frame.put(column, row, pore_sign, pore_style) }
 }
 
-pub fn append_legend(edit frame: Frame) {
-  frame.append("thin ", ink(paint.muted))
-  for thickness in 2..=max_thickness {
-    frame.append(speckles[thickness - 1], style(Cell { thickness, uncut: thickness }))
+pub fn append_legend(edit frame: Frame, kind: Kind) {
+  match kind {
+    :hen => append_scale(edit frame, 2)
+    :duck => {
+      append_entry(edit frame, whole(laying.vein_thickness), "pale vein")
+      append_entry(edit frame, whole(max_thickness), "thick")
+    }
+    :goose => append_scale(edit frame, 4)
   }
 
-  frame.append(" thick   ", ink(paint.muted))
-  frame.append("──", style(Cell { thickness: 1, uncut: 0 }))
-  frame.append(" crack   ", ink(paint.muted))
-  frame.append("()", style(Cell { thickness: 1, uncut: 0, has_hole: true }))
-  frame.append(" air hole   ", ink(paint.muted))
+  append_entry(edit frame, ("──", style(Cell { thickness: 1, uncut: 0 })), "crack")
+  hole = ("()", style(Cell { thickness: 1, uncut: 0, has_hole: true }))
+  if kind is :goose {
+    append_entry(edit frame, (pore_sign, pore_style), "pore")
+    append_entry(edit frame, hole, "opened")
+  } else {
+    append_entry(edit frame, hole, "air hole")
+  }
+}
+
+fn whole(thickness: Thickness) -> (Str, Style) {
+  (speckles[thickness - 1], style(Cell { thickness, uncut: thickness }))
+}
+
+fn append_scale(edit frame: Frame, thinnest: Thickness) {
+  frame.append("thin ", ink(paint.muted))
+  for thickness in thinnest..max_thickness {
+    (text, text_style) = whole(thickness)
+    frame.append(text, text_style)
+  }
+
+  append_entry(edit frame, whole(max_thickness), "thick")
+}
+
+fn append_entry(edit frame: Frame, sample: (Str, Style), meaning: Str) {
+  frame.append(sample.0, sample.1)
+  frame.append(" {meaning}   ", ink(paint.muted))
 }
 
 fn style(cell: Cell) -> Style {

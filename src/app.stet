@@ -122,4 +122,8 @@ pub fn App.select(edit self, position: Int) {
 
 pub fn App.selected_hatchling(self) -> read Hatchling? { @shelf.hatchlings.get(@selected) }
 
-pub fn App.best_time(self) -> Duration? { @shelf.hatchlings[try @shelf.quickest()].time }
+pub fn App.select_record_holder(edit self) {
+  if @selected_hatchling()?.kind is some(kind) and @shelf.quickest(kind) is some(best) {
+    @select(best)
+  }
+}

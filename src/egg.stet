@@ -7,3 +7,5 @@ pub table Kind | title: Str {
 }
 
 pub data Egg { kind: Kind, seed: Int }
+
+pub fn Egg.title(self) -> Text { "{@kind.title} egg {@seed}" }

@@ -1,12 +1,13 @@
 // The screen for a chick that's still inside: the map, its gauges and a line of advice.
 import extra/tui { Frame }
 import ./chick { Chick, pulse_wave }
-import ./egg { Kind }
+import ./egg { Egg, Kind }
 import ./game { Game, News, gives_way }
 import ./grid
 import ./laying
 import ./paint { Rgb, cream, ink, muted }
 import ./portrait
+import ./shelf { Shelf }
 import ./shell_map
 
 const map_top = 2
@@ -41,13 +42,14 @@ table breath_advice(kind: Kind) -> Str {
   :goose        => "Crack an @ pore, and peck it open."
 }
 
-pub fn draw(edit frame: Frame, game: Game, best_time: Duration?) {
+pub fn draw(edit frame: Frame, game: Game, shelf: Shelf) {
   frame.put(4, 0, "OUT OF THE EGG", ink(paint.yolk, bold: true))
-  if best_time is some(best) { frame.put(48, 0, "Best {paint.stopwatch(best)}", ink(muted)) }
+  frame.put(gauges_left, 0, game.egg.title(), ink(cream))
   frame.put(64, 0, "Time {paint.stopwatch(game.time)}", ink(cream, bold: true))
   draw_map(edit frame, game)
   portrait.draw_egg(edit frame, 4, 19, game.shell, game.egg.seed, game.beak)
   draw_gauges(edit frame, game)
+  draw_bests(edit frame, game.egg, shelf)
   draw_legend(edit frame, game.egg.kind)
 
   (line, color) = advice(game)
@@ -100,6 +102,16 @@ fn draw_map(edit frame: Frame, game: Game) {
   frame.put(column, map_top + game.beak.row, "><", ink(paint.night, color, bold: true))
   pointer = if game.chick.pulse() == 100 { "▼▼" } else { "▽▽" }
   frame.put(column, map_top - 1, pointer, ink(color))
+}
+
+fn draw_bests(edit frame: Frame, egg: Egg, shelf: Shelf) {
+  if shelf.best_time(egg.kind) is some(best) {
+    frame.put(gauges_left, 21, "Best {egg.kind.name} {paint.stopwatch(best)}", ink(muted))
+  }
+
+  if shelf.best_time_on(egg) is some(best) {
+    frame.append("    Best on this egg {paint.stopwatch(best)}", ink(muted))
+  }
 }
 
 fn draw_legend(edit frame: Frame, kind: Kind) {

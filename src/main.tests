@@ -160,7 +160,23 @@ test "a real shelf file is shown" {
   Stdin.after(20ms, "q")
   expect main() == 0
   expect last_screen().contains("Pip 0:15.60*    Dot 0:16.80   Hazel 0:18.00")
-  expect last_screen().contains("Egg 2,") and last_screen().count("()") == 3
+  expect last_screen().contains("Hen egg 2,") and last_screen().count("()") == 3
+}
+
+test "in play, the egg is named, with whichever bests there are for its kind and for itself" {
+  run_as_written()
+  (arguments, title, bests) = each(
+    ("--seed 3", "Hen egg 3 ", "Best hen 0:15.60    Best on this egg 0:16.80"),
+    ("--seed 4", "Hen egg 4 ", "Best hen 0:15.60"),
+    ("--seed 3 --kind duck", "Duck egg 3 ", ""),
+    ("--kind goose", "Goose egg ", ""),
+  )
+
+  Fs.files["shelf"] = copy three_chicks
+  Env.arguments = "{arguments} --shelf shelf".words().map(word => copy word)
+  Stdin.after(1s, "q")
+  expect main() == 0 and Fs.files["shelf"] == three_chicks
+  expect last_screen().contains(title) and last_screen().lines()[21].trim() == bests
 }
 
 test "a chick is saved with its kind, behind the hens of a file from before there were kinds" {

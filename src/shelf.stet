@@ -66,17 +66,29 @@ pub fn Shelf.add(edit self, hatchling: Hatchling) {
   @hatchlings.push_unique(hatchling)
 }
 
-// Returns the position of the quickest chick. A record has to be beaten, and not just equaled.
-pub fn Shelf.quickest(self) -> Size? {
-  claim (result is none) == @hatchlings.is_empty()
+// Returns the position of a kind's quickest chick. A record has to be beaten, and not just equaled.
+pub fn Shelf.quickest(self, kind: Kind) -> Size? {
+  claim (result is none) == every hatchling in @hatchlings { hatchling.kind != kind }
   claim if result is some(best) {
-    best < @hatchlings.size and every position, other in @hatchlings {
-      @hatchlings[best].time < other.time
-        or (@hatchlings[best].time == other.time and best <= position)
-    }
+    best < @hatchlings.size
+      and @hatchlings[best].kind == kind
+      and every position, other in @hatchlings {
+        other.kind != kind
+          or @hatchlings[best].time < other.time
+          or (@hatchlings[best].time == other.time and best <= position)
+      }
   }
 
-  @hatchlings.find_min_by(hatchling => hatchling.time)
+  best = try @hatchlings.find_min_by(hatchling => (hatchling.kind != kind, hatchling.time))
+  if @hatchlings[best].kind == kind { best } else { none }
+}
+
+pub fn Shelf.best_time(self, kind: Kind) -> Duration? { @hatchlings[try @quickest(kind)].time }
+
+pub fn Shelf.best_time_on(self, egg: Egg) -> Duration? {
+  @hatchlings
+    .filter_map(hatchling => if hatchling.egg() == egg { hatchling.time } else { none })
+    .min()
 }
 
 pub data Unreadable {}

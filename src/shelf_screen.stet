@@ -32,7 +32,7 @@ pub fn draw(edit frame: Frame, app: App) {
     draw_heading(edit frame, app, hatchling)
     draw_shells(edit frame, app)
     draw_map(edit frame, hatchling)
-    keys = [("←→", "browse"), ("n", "new egg"), ("r", "retry this egg")]
+    keys = [("←→", "browse"), ("b", "best"), ("n", "new egg"), ("r", "retry this egg")]
   } else {
     frame.put(27, plank_row - 2, "No chick has hatched yet.", ink(muted))
   }
@@ -49,7 +49,7 @@ pub fn draw(edit frame: Frame, app: App) {
 fn draw_heading(edit frame: Frame, app: App, hatchling: Hatchling) {
   heading = "{name(app.selected)} hatched in {paint.stopwatch(hatchling.time)}"
   frame.put(4, 0, heading, ink(paint.yolk, bold: true))
-  if app.best_time() is some(best) and best < hatchling.time {
+  if app.shelf.best_time(hatchling.kind) is some(best) and best < hatchling.time {
     frame.append(", {paint.stopwatch(hatchling.time - best)} off the record", ink(cream))
   } else {
     frame.append(", the best time!", ink(paint.leaf, bold: true))
@@ -60,7 +60,12 @@ fn draw_heading(edit frame: Frame, app: App, hatchling: Hatchling) {
 }
 
 fn draw_map(edit frame: Frame, hatchling: Hatchling) {
-  frame.put(4, map_top - 1, "Egg {hatchling.seed}, unrolled. The push snapped each xx.", ink(muted))
+  frame.put(
+    4,
+    map_top - 1,
+    "{hatchling.egg().title()}, unrolled. The push snapped each xx.",
+    ink(muted),
+  )
   shell_map.draw(edit frame, map_top, hatchling.shell)
 
   // The rim has only one of the ring's cells in each column, so it may leave out a bridge.
@@ -72,7 +77,6 @@ fn draw_map(edit frame: Frame, hatchling: Hatchling) {
 fn draw_shells(edit frame: Frame, app: App) {
   hatchlings = app.shelf.hatchlings
   first = max(min(app.selected - slots / 2, hatchlings.size - slots), 0)
-  quickest = app.shelf.quickest()
   for slot, hatchling in hatchlings[first..].first_items(slots) {
     position = first + slot
     left = slots_left + slot * slot_width
@@ -80,7 +84,7 @@ fn draw_shells(edit frame: Frame, app: App) {
     lift = if is_selected { app.lift } else { resting_lift }
     portrait.draw_broken(edit frame, left, plank_row - 1, hatchling, lift, is_selected)
 
-    star = if quickest == position { "*" } else { "" }
+    star = if app.shelf.quickest(hatchling.kind) == position { "*" } else { "" }
     label = "{name(position)} {paint.stopwatch(hatchling.time)}{star}"
     style = if is_selected { ink(paint.night, paint.yolk, bold: true) } else { ink(cream, wood) }
     frame.put(left + (portrait.width - label.size) / 2, plank_row, label, style)

@@ -3,6 +3,7 @@ import ./grid { Spot }
 import ./maps
 import ./players { Habits, goose, hen }
 import ./shelf { Shelf }
+import ./egg { Kind }
 
 fn screen(hatchlings: [Hatchling], selected: Int) -> Text {
   var shelf = Shelf.new(), frame = Frame.new((80, 24))
@@ -59,7 +60,7 @@ test "every chick can be seen, with its own egg, time and shell" {
     plank = text.lines()[plank_row]
     expect text.contains("{name(position)} hatched in 0:{30 + position}.00")
     expect text.contains("chick {position + 1} of {hatchlings.size}")
-    expect text.contains("Egg {700 + position},")
+    expect text.contains("Hen egg {700 + position},")
     expect maps.cells(text, map_top)[Spot { column: position, row: 8 }] == "()"
     expect plank.contains("{name(position)} 0:{30 + position}.00")
     expect plank.count(":") == min(hatchlings.size, 5)
@@ -74,6 +75,22 @@ test "only the earliest of the quickest chicks has the star" {
   text = screen(hatchlings, 3)
   expect text.contains("Dot 0:20.00*") and text.count("*") == 1
   expect text.contains("Bean hatched in 0:25.00, 0:05.00 off the record")
+}
+
+test "each kind has its own star, and a chick is only ever off its own kind's record" {
+  chicks: [(Duration, Kind)] = [(30s, :hen), (50s, :goose), (9s, :duck), (41s, :goose), (31s, :hen)]
+  hatchlings = chicks.map(((time, kind)) => players.hatchling(time, kind))
+  (selected, heading) = each(
+    (0, "0:30.00, the best time!"),
+    (1, "0:50.00, 0:09.00 off the record"),
+    (2, "0:09.00, the best time!"),
+    (3, "0:41.00, the best time!"),
+    (4, "0:31.00, 0:01.00 off the record"),
+  )
+
+  text = screen(hatchlings, selected)
+  expect text.contains(heading) and text.count("*") == 3
+  expect ["Pip 0:30.00*", "Hazel 0:09.00*", "Bean 0:41.00*"].all(label => text.contains(label))
 }
 
 test "each place on the plank has the picture of its own chick's shell" {

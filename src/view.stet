@@ -58,7 +58,7 @@ fn keep_time(edit app: App, is_playing: Bool) {
 }
 
 fn show_egg(edit app: App) {
-  centered((edit frame) => egg_screen.draw(edit frame, app.game, app.best_time()))
+  centered((edit frame) => egg_screen.draw(edit frame, app.game, app.shelf))
   for (key, action) in action_keys {
     if ui.is_pressed(key) { app.act(action, Clock.now()) }
   }
@@ -76,6 +76,7 @@ fn show_shelf(edit app: App) {
   centered((edit frame) => shelf_screen.draw(edit frame, app))
   if ui.is_pressed(:left) or ui.is_pressed(:char('h')) { app.select(app.selected - 1) }
   if ui.is_pressed(:right) or ui.is_pressed(:char('l')) { app.select(app.selected + 1) }
+  if ui.is_pressed(:char('b')) { app.select_record_holder() }
   if ui.is_pressed(:char('s')) or ui.is_pressed(:escape) { app.close_shelf() }
   if ui.is_pressed(:char('n')) { app.start_egg(Egg { ..app.game.egg, seed: random_seed() }) }
   if app.selected_hatchling() is some(hatchling) and ui.is_pressed(:char('r')) {

@@ -178,7 +178,8 @@ test "a new shell is shown beside the earlier ones, with its time" {
 
   // Keys that were meant for the egg don't leave the shelf, or add the chick again.
   expect player.press(" \rs") == screen
-  expect player.press("r").contains("Best {time}    Time 0:00.00")
+  retry = player.press("r")
+  expect retry.contains("Best hen {time}") and retry.contains("Time 0:00.00")
   expect player.app.game.egg == hen(1)
 }
 
@@ -194,10 +195,30 @@ test "r starts the selected chick's egg afresh" {
   // The chicks came from eggs 0 to 3, and the egg that's being played is 1.
   var player = player_with([5s, 6s, 7s, 8s])
   steps_back = each(0..4)
-  expect player.press(" s{"h".repeat(steps_back)}").contains("Egg {3 - steps_back},")
-  expect player.press("r").contains("Best 0:05.00    Time 0:00.00")
+  expect player.press(" s{"h".repeat(steps_back)}").contains("Hen egg {3 - steps_back},")
+  retry = player.press("r")
+  expect retry.contains("Best hen 0:05.00") and retry.contains("Time 0:00.00")
+  expect retry.contains("Best on this egg 0:0{8 - steps_back}.00")
   expect player.app.game.egg == hen(3 - steps_back)
   expect player.app.game.shell == game.Game.new(hen(3 - steps_back)).shell
+}
+
+test "b selects the record holder of the selected chick's kind" {
+  var shelf = Shelf.new()
+  for seed, (time, kind) in [
+    (9s, Kind.hen),
+    (7s, Kind.duck),
+    (5s, Kind.hen),
+    (7s, Kind.duck),
+    (60s, Kind.goose),
+  ] {
+    shelf.add(Hatchling { ..players.hatchling(time, kind), seed })
+  }
+
+  var player = Player { app: App.new(hen(1), shelf) }
+  steps_back = each(0..5)
+  holder = [5, 2, 3, 2, 3][steps_back]
+  expect player.press("s{"h".repeat(steps_back)}b").contains("chick {holder} of 5")
 }
 
 test "n starts a different egg each time" {

@@ -34,11 +34,11 @@ pub fn clear(edit frame: Frame) {
 }
 
 // Writes pairs of a key and what it does.
-pub fn put_keys(edit frame: Frame, column: Int, row: Int, keys: [(Str, Str)]) {
+pub fn put_keys(edit frame: Frame, column: Int, row: Int, keys: [(Str, Str)], gap: Size = 3) {
   frame.put(column, row, "", ink(cream))
   for (key, meaning) in keys {
     frame.append(key, ink(cream, bold: true))
-    frame.append(" {meaning}   ", ink(muted))
+    frame.append(" {meaning}{" ".repeat(gap)}", ink(muted))
   }
 }
 

@@ -27,12 +27,12 @@ fn name(position: Size) -> Str { names[position % names.size] }
 
 pub fn draw(edit frame: Frame, app: App) {
   frame.put(1, plank_row, " ".repeat(frame.columns - 2), ink(cream, wood))
-  var keys: List<(Str, Str)> = [("n", "new egg")]
+  var keys: List<(Str, Str)> = []
   if app.selected_hatchling() is some(hatchling) {
     draw_heading(edit frame, app, hatchling)
     draw_shells(edit frame, app)
     draw_map(edit frame, hatchling)
-    keys = [("←→", "browse"), ("b", "best"), ("n", "new egg"), ("r", "retry this egg")]
+    keys = [("←→", "browse"), ("b", "best"), ("r", "retry")]
   } else {
     frame.put(27, plank_row - 2, "No chick has hatched yet.", ink(muted))
   }
@@ -41,9 +41,10 @@ pub fn draw(edit frame: Frame, app: App) {
     frame.put(4, map_top - 1, "Not saved yet: {problem}".pad_end(frame.columns), ink(paint.alarm))
   }
 
+  keys += [("n", "new egg"), ("1", "hen"), ("2", "duck"), ("3", "goose")]
   if app.game.stage is not :hatched { keys.push(("s", "back")) }
   keys.push(("q", "quit"))
-  paint.put_keys(edit frame, 4, 23, keys)
+  paint.put_keys(edit frame, 2, 23, keys, gap: 2)
 }
 
 fn draw_heading(edit frame: Frame, app: App, hatchling: Hatchling) {

@@ -2,7 +2,7 @@
 import extra/term_ui as ui
 import extra/tui { Frame, Key }
 import ./app { App }
-import ./egg { Egg }
+import ./egg { Egg, Kind }
 import ./egg_screen
 import ./game { Action }
 import ./paint
@@ -27,6 +27,8 @@ const action_keys: [(Key, Action)] = [
   (:enter, :push),
   (:char('p'), :push),
 ]
+
+const kind_keys: [(Key, Kind)] = [(:char('1'), :hen), (:char('2'), :duck), (:char('3'), :goose)]
 
 // This runs again after every key or timer, so change the state only inside a handler, such as
 // `if ui.is_pressed(…)` or `if ui.every(…)`.
@@ -79,6 +81,10 @@ fn show_shelf(edit app: App) {
   if ui.is_pressed(:char('b')) { app.select_record_holder() }
   if ui.is_pressed(:char('s')) or ui.is_pressed(:escape) { app.close_shelf() }
   if ui.is_pressed(:char('n')) { app.start_egg(Egg { ..app.game.egg, seed: random_seed() }) }
+  for (key, kind) in kind_keys {
+    if ui.is_pressed(key) { app.start_egg(Egg { kind, seed: random_seed() }) }
+  }
+
   if app.selected_hatchling() is some(hatchling) and ui.is_pressed(:char('r')) {
     app.start_egg(hatchling.egg())
   }

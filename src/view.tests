@@ -244,6 +244,27 @@ test "r retries an egg of the selected chick's kind, and n keeps to the kind las
   expect player.app.game.egg.kind == saved
 }
 
+test "1, 2 and 3 start a random hen, duck and goose egg, even from an empty shelf" {
+  var player = player_with(each([], [5s])), seeds = Set.of([0, 1])
+  for (key, kind) in [("3", Kind.goose), ("2", Kind.duck), ("n", Kind.duck), ("1", Kind.hen)] {
+    expect player.press("s").contains("n new egg  1 hen  2 duck  3 goose")
+    expect player.press(key).contains("{kind.title} egg {player.app.game.egg.seed} ")
+    expect player.app.game.egg.kind == kind
+    seeds.add(player.app.game.egg.seed)
+  }
+
+  expect seeds.size == 6
+}
+
+test "b does nothing on an empty shelf, and nor do b, 1, 2 and 3 in the egg" {
+  var player = Player {}
+  expect player.press("s") == player.press("b")
+
+  player = player_with([5s, 6s])
+  expect player.press("") == player.press(each("b", "1", "2", "3"))
+  expect player.app.game.stage is :waiting and player.app.selected == 0
+}
+
 test "the arrows browse the shelf, and Escape leaves it" {
   var player = player_with([5s, 6s, 7s])
   expect player.press("s\x1b[D\x1b[D").contains("chick 1 of 3")

@@ -1,6 +1,7 @@
 // The screen that shows the broken shells side by side, and the selected one unrolled.
 import extra/tui { Frame }
 import ./app { App }
+import ./medal { Medal }
 import ./paint { cream, ink, muted }
 import ./portrait
 import ./ring
@@ -14,6 +15,7 @@ const plank_row = 12
 const map_top = 14
 
 const wood = paint.rgb(104, 66, 40)
+const snapped_style = ink(cream, paint.alarm)
 
 // An empty shell's cap hovers this far above it.
 const resting_lift = 3
@@ -31,6 +33,7 @@ pub fn draw(edit frame: Frame, app: App) {
   if app.selected_hatchling() is some(hatchling) {
     draw_heading(edit frame, app, hatchling)
     draw_shells(edit frame, app)
+    draw_medal(edit frame, hatchling)
     draw_map(edit frame, hatchling)
     keys = [("←→", "browse"), ("b", "best"), ("r", "retry")]
   } else {
@@ -38,7 +41,7 @@ pub fn draw(edit frame: Frame, app: App) {
   }
 
   if app.save_problem is some(problem) {
-    frame.put(4, map_top - 1, "Not saved yet: {problem}".pad_end(frame.columns), ink(paint.alarm))
+    frame.put(4, 1, "Not saved yet: {problem}".pad_end(frame.columns), ink(paint.alarm))
   }
 
   keys += [("n", "new egg"), ("1", "hen"), ("2", "duck"), ("3", "goose")]
@@ -60,18 +63,33 @@ fn draw_heading(edit frame: Frame, app: App, hatchling: Hatchling) {
   frame.put(76 - position.size, 0, position, ink(muted))
 }
 
+fn draw_medal(edit frame: Frame, hatchling: Hatchling) {
+  frame.put(4, map_top - 1, "{hatchling.egg().title()}, ", ink(cream))
+  earned = medal.earned(hatchling.kind, hatchling.time)
+  frame.append(earned?.name else "no medal", ink(medal_color(earned), bold: true))
+  if medal.next_better(earned) is some(next) {
+    frame.append(
+      " ({next.name} is under {medal.limit(hatchling.kind, next).seconds()} s)",
+      ink(muted),
+    )
+  }
+}
+
+table medal_color(earned: Medal?) -> paint.Rgb {
+  some(:gold)   => paint.yolk
+  some(:silver) => paint.rgb(200, 210, 220)
+  some(:bronze) => paint.rgb(205, 127, 50)
+  none          => muted
+}
+
 fn draw_map(edit frame: Frame, hatchling: Hatchling) {
-  frame.put(
-    4,
-    map_top - 1,
-    "{hatchling.egg().title()}, unrolled. The push snapped each xx.",
-    ink(muted),
-  )
+  frame.put(69, map_top - 1, "xx", snapped_style)
+  frame.append(" snapped", ink(muted))
   shell_map.draw(edit frame, map_top, hatchling.shell)
 
   // The rim has only one of the ring's cells in each column, so it may leave out a bridge.
   for spot in ring.weakest(hatchling.shell).bridges(hatchling.shell) {
-    shell_map.mark(edit frame, map_top, hatchling.shell, spot, "xx", ink(cream, paint.alarm))
+    shell_map.mark(edit frame, map_top, hatchling.shell, spot, "xx", snapped_style)
   }
 }
 

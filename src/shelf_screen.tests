@@ -93,6 +93,20 @@ test "each kind has its own star, and a chick is only ever off its own kind's re
   expect ["Pip 0:30.00*", "Hazel 0:09.00*", "Bean 0:41.00*"].all(label => text.contains(label))
 }
 
+test "the shelf names the chick's kind, its medal and the limit for the next" {
+  (kind, time, caption) = each(
+    (Kind.hen, 15600ms, "Hen egg 0, gold"),
+    (Kind.hen, 18s, "Hen egg 0, silver (gold is under 18 s)"),
+    (Kind.duck, 25s, "Duck egg 0, bronze (silver is under 25 s)"),
+    (Kind.duck, 35s, "Duck egg 0, no medal (bronze is under 35 s)"),
+    (Kind.goose, 59950ms, "Goose egg 0, bronze (silver is under 45 s)"),
+    (Kind.goose, 60s, "Goose egg 0, no medal (bronze is under 60 s)"),
+  )
+
+  text = screen([players.hatchling(time, kind)], 0)
+  expect text.lines()[map_top - 1].trim_suffix("xx snapped").trim() == caption
+}
+
 test "each place on the plank has the picture of its own chick's shell" {
   hatchlings = List.filled_by(5, row => {
     Hatchling { ..players.hatchling(9s), rim: [2 * row; grid.columns] }

@@ -47,7 +47,7 @@ pub fn draw(edit frame: Frame, game: Game, shelf: Shelf) {
   frame.put(gauges_left, 0, game.egg.title(), ink(cream))
   frame.put(64, 0, "Time {paint.stopwatch(game.time)}", ink(cream, bold: true))
   draw_map(edit frame, game)
-  portrait.draw_egg(edit frame, 4, 19, game.shell, game.egg.seed, game.beak)
+  portrait.draw_egg(edit frame, 4, 19, game.shell, game.egg, game.beak)
   draw_gauges(edit frame, game)
   draw_bests(edit frame, game.egg, shelf)
   draw_legend(edit frame, game.egg.kind)

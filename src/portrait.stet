@@ -1,21 +1,31 @@
 // Draws an egg from outside, in pixels that are half a character tall.
 import math { tau }
 import extra/tui { Frame }
+import ./egg { Egg, Kind }
 import ./grid { Column, Row, Spot, columns }
 import ./paint { Rgb, ink, rgb }
 import ./shelf { Hatchling }
 import ./shell { Shell }
 
-// How many pixels the egg reaches on each side of its middle, from top to bottom.
 const egg_height = 16
-const radii: [Int; egg_height] = [1, 3, 4, 4, 5, 5, 6, 6, 6, 6, 6, 6, 5, 5, 4, 2]
 const middle = 6
 
-const egg_pixels: List<(Int, Int)> = List
-  .filled_by(egg_height, y => {
-    List.filled_by(2 * radii[y] + 1, across => (across - radii[y], y))
-  })
-  .flat_map(line => line)
+// How many pixels the egg reaches on each side of its middle, from top to bottom. A duck's egg is
+// slender, and a goose's is blunt.
+table radii(kind: Kind) -> [Int; egg_height] {
+  :hen   => [1, 3, 4, 4, 5, 5, 6, 6, 6, 6, 6, 6, 5, 5, 4, 2]
+  :duck  => [1, 2, 3, 3, 4, 4, 5, 5, 5, 5, 5, 4, 4, 3, 3, 1]
+  :goose => [3, 4, 5, 6, 6, 6, 6, 6, 6, 6, 6, 6, 6, 6, 5, 4]
+}
+
+fn egg_pixels(kind: Kind) -> List<(Int, Int)> {
+  var pixels = List<(Int, Int)>()
+  for y, radius in radii(kind) {
+    for x in -radius..=radius { pixels.push((x, y)) }
+  }
+
+  pixels
+}
 
 // The egg's pixel row that shows the map's top row.
 const map_top = 3
@@ -30,13 +40,17 @@ const front = columns / 2
 pub const width = 2 * middle + 1
 const height = egg_height + max_lift
 
-const tints = [
+const hen_tints = [
   rgb(244, 232, 210),
   rgb(176, 218, 214),
   rgb(214, 160, 112),
   rgb(196, 204, 150),
   rgb(240, 198, 186),
 ]
+
+const duck_tint = rgb(60, 140, 230)
+const goose_tint = rgb(160, 130, 200)
+const freckle_color = rgb(255, 255, 255)
 
 const crack_color = rgb(70, 44, 36)
 
@@ -61,16 +75,23 @@ fn Picture.draw(self, edit frame: Frame, left: Int, bottom: Int) {
 }
 
 // Returns the map's column that's seen at this pixel.
-fn column_at(facing: Column, x: Int, y: Int) -> Column {
-  angle = (F64(x) / (F64(radii[y]) + 0.5)).asin()
+fn column_at(kind: Kind, facing: Column, x: Int, y: Int) -> Column {
+  angle = (F64(x) / (F64(radii(kind)[y]) + 0.5)).asin()
   grid.wrap(facing + (angle / tau * F64(columns)).round().to_int_clamped(-columns, columns))
 }
 
-fn tint(seed: Int) -> Rgb { tints[seed.floor_mod(tints.size)] }
+fn tint(egg: Egg) -> Rgb {
+  match egg.kind {
+    :hen => hen_tints[egg.seed.floor_mod(hen_tints.size)]
+    :duck => duck_tint
+    :goose => goose_tint
+  }
+}
 
-fn surface(shell: Shell, seed: Int, column: Column, y: Int) -> Rgb {
+fn surface(shell: Shell, egg: Egg, column: Column, y: Int) -> Rgb {
   is_crack = Row.of(y - map_top) is some(row) and shell.at(Spot { column, row }).is_cracked()
-  if is_crack { crack_color } else { tint(seed) }
+  is_freckle = egg.kind is :goose and y % 2 == 1 and (column + y) % 4 == 0
+  if is_crack { crack_color } else if is_freckle { freckle_color } else { tint(egg) }
 }
 
 // The light comes from the upper left.
@@ -79,10 +100,10 @@ fn shaded(color: Rgb, x: Int, y: Int) -> Rgb {
 }
 
 // Draws the side of the egg where the beak is, so the egg seems to turn with the chick.
-pub fn draw_egg(edit frame: Frame, left: Int, bottom: Int, shell: Shell, seed: Int, beak: Spot) {
+pub fn draw_egg(edit frame: Frame, left: Int, bottom: Int, shell: Shell, egg: Egg, beak: Spot) {
   var picture = Picture {}
-  for (x, y) in egg_pixels {
-    picture.set(x, y, shaded(surface(shell, seed, column_at(beak.column, x, y), y), x, y))
+  for (x, y) in egg_pixels(egg.kind) {
+    picture.set(x, y, shaded(surface(shell, egg, column_at(egg.kind, beak.column, x, y), y), x, y))
   }
 
   if shell.at(beak).is_cracked() { picture.set(0, map_top + beak.row, paint.orange) }
@@ -102,6 +123,12 @@ const head: [Str] = [
   " ####### ",
 ]
 
+table down_color(kind: Kind) -> Rgb {
+  :hen   => paint.yolk
+  :duck  => rgb(255, 244, 170)
+  :goose => rgb(170, 180, 140)
+}
+
 // Draws a shell with its cap raised by `lift` pixels, and perhaps with its chick looking out.
 pub fn draw_broken(
   edit frame: Frame,
@@ -114,7 +141,10 @@ pub fn draw_broken(
   var picture = Picture {}
   picture.add_inside(hatchling)
   picture.add_piece(hatchling, :cap, lift)
-  if has_chick and lift > 0 { picture.add_head(map_top + hatchling.rim[front] - lift - 1) }
+  if has_chick and lift > 0 {
+    picture.add_head(hatchling.kind, map_top + hatchling.rim[front] - lift - 1)
+  }
+
   picture.add_piece(hatchling, :cup, 0)
   picture.draw(edit frame, left, bottom)
 }
@@ -122,9 +152,9 @@ pub fn draw_broken(
 // The inside of the far wall shows wherever it's taller than the near one.
 fn Picture.add_inside(edit self, hatchling: Hatchling) {
   far_side = grid.wrap(front + columns / 2)
-  for (x, y) in egg_pixels {
-    if y >= map_top + hatchling.rim[column_at(far_side, -x, y)] {
-      @set(x, y, tint(hatchling.seed).toward(crack_color, 65))
+  for (x, y) in egg_pixels(hatchling.kind) {
+    if y >= map_top + hatchling.rim[column_at(hatchling.kind, far_side, -x, y)] {
+      @set(x, y, tint(hatchling.egg()).toward(crack_color, 65))
     }
   }
 }
@@ -132,27 +162,27 @@ fn Picture.add_inside(edit self, hatchling: Hatchling) {
 type Piece = cap | cup
 
 fn Picture.add_piece(edit self, hatchling: Hatchling, piece: Piece, lift: Lift) {
-  for (x, y) in egg_pixels {
-    column = column_at(front, x, y)
+  for (x, y) in egg_pixels(hatchling.kind) {
+    column = column_at(hatchling.kind, front, x, y)
     edge = map_top + hatchling.rim[column]
     if (y < edge) != (piece is :cap) { continue }
 
     // The ring's own crack has become the cup's edge, so it isn't drawn dark.
     color = if y == edge {
-      tint(hatchling.seed)
+      tint(hatchling.egg())
     } else {
-      surface(hatchling.shell, hatchling.seed, column, y)
+      surface(hatchling.shell, hatchling.egg(), column, y)
     }
 
     @set(x, y - lift, shaded(color, x, y))
   }
 }
 
-fn Picture.add_head(edit self, top: Int) {
+fn Picture.add_head(edit self, kind: Kind, top: Int) {
   for down, line in head {
     for across, mark in line.bytes {
       color = match mark {
-        '#' => paint.yolk
+        '#' => down_color(kind)
         'o' => paint.night
         'v' => paint.orange
         else => continue
@@ -160,7 +190,7 @@ fn Picture.add_head(edit self, top: Int) {
 
       // Whatever would stick out below the egg is hidden.
       (x, y) = (across - line.size / 2, top + down)
-      if y < egg_height / 2 or (y < egg_height and x.abs() <= radii[y]) { @set(x, y, color) }
+      if y < egg_height / 2 or (y < egg_height and x.abs() <= radii(kind)[y]) { @set(x, y, color) }
     }
   }
 }

@@ -39,6 +39,11 @@ pub type Game {
 }
   claim is_weakest_ring(@shell, @weakest)
   claim @time >= 0s
+  // Only a goose has pores, and its shell never has a hole anywhere else.
+  claim @shell.pores.size == if @egg.kind == :goose { 4 } else { 0 }
+  claim every spot: Spot {
+    if @egg.kind == :goose and @shell.at(spot).has_hole { @shell.pores.has(spot) }
+  }
   claim every method { has_not_healed(old @shell, @shell) and @egg == old @egg }
   // Nothing but a push takes the cap off.
   claim every method except [act, push] { (@stage == :hatched) == (old @stage == :hatched) }
@@ -120,6 +125,16 @@ pub fn Game.act(edit self, action: Action) {
   // any bridges that hold less.
   claim if old @stage != :hatched and action == :peck {
     @shell.at(@beak).uncut == max((old @shell).at(@beak).uncut - (old @chick).force(:peck), 0)
+  }
+
+  // A firm peck on a crack opens a hole there, unless it's a goose's and no pore. Nothing else
+  // does.
+  claim every spot: Spot {
+    is_opened = old @stage != :hatched
+      and action == :peck
+      and spot == @beak
+      and crack.opens_hole(old @shell, spot, (old @chick).force(:peck))
+    @shell.at(spot).has_hole == ((old @shell).at(spot).has_hole or is_opened)
   }
 
   claim if action == :push and (old @chick).pulse() == 100 {

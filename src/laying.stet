@@ -36,6 +36,8 @@ fn Patch.height_at(self, spot: Spot) -> F64 {
 fn edge_height(spot: Spot) -> F64 { 0.2 * F64((spot.row - grid.rows / 2).pow(2)) }
 
 pub fn lay(kind: Kind, edit rng: Rng) -> Shell {
+  claim if kind == :goose { are_well_placed(result.pores) } else { result.pores.is_empty() }
+
   match kind {
     :hen => {
       thickness_at = scatter_patches(edit rng, hen_thicknesses)
@@ -92,8 +94,17 @@ fn wind_vein(edit rng: Rng) -> List<Spot> {
   vein
 }
 
+spec fn are_well_placed(pores: [Spot]) -> Bool {
+  pores.size == 4 and every at, pore in pores {
+    pore.row != 4
+      and every other in pores[..at] { 6 <= (pore.column - other.column).abs() <= columns - 6 }
+  }
+}
+
 // Each pore has an equal share of the way round, and keeps clear of the next one's.
 fn place_pores(edit rng: Rng) -> List<Spot> {
+  claim are_well_placed(result)
+
   share = columns / pore_count
   first_column = rng.below(columns)
   var pores = List<Spot>()

@@ -32,6 +32,10 @@ pub spec fn has_not_healed(before: Shell, after: Shell) -> Bool {
   }
 }
 
+pub spec fn has_same_holes(before: Shell, after: Shell) -> Bool {
+  every spot: Spot { after.at(spot).has_hole == before.at(spot).has_hole }
+}
+
 pub fn Shell.new(thickness_at: fn(Spot) -> Thickness, pores: [Spot] = []) -> Shell {
   claim result.pores == pores
 

@@ -5,23 +5,27 @@ import ./egg { Egg }
 import ./game { Game }
 import ./grid { Row, Spot, columns }
 import ./ring { hold_along, is_ring, is_trail, seam_crossings }
-import ./shell { Shell, has_not_healed, max_thickness }
+import ./shell { Shell, has_not_healed, has_same_holes, max_thickness }
 
-// Turns to the seam, cracks every cell of the beak's row, and pushes.
+// Turns to the seam, cracks every cell of the beak's row, and pushes. It opens no hole, so a goose
+// needs none of its pores.
 pub fn hatch(edit game: Game) {
   require game.stage != :hatched
 
   claim game.stage == :hatched
+  claim has_same_holes(old game.shell, game.shell)
 
   spec row = game.beak.row
   for column in game.beak.column..columns {
     invariant game.stage != :hatched and game.beak == Spot { column: column % columns, row }
+    invariant game.shell == old game.shell
 
     turn_right(edit game)
   }
 
   for column in 0..columns {
     invariant game.stage != :hatched and game.beak == Spot { column: column % columns, row }
+    invariant has_same_holes(old game.shell, game.shell)
     invariant every spot: Spot {
       if spot.row == row and spot.column < column { game.shell.at(spot).uncut == 0 }
     }
@@ -65,12 +69,15 @@ fn crack_one_cell(edit game: Game) {
 
   claim game.stage != :hatched and game.beak == old game.beak
   claim game.shell.at(game.beak).uncut == 0 and has_not_healed(old game.shell, game.shell)
+  claim has_same_holes(old game.shell, game.shell)
 
   for pecks in 0..max_thickness {
     invariant game.stage != :hatched and game.beak == old game.beak
     invariant game.shell.at(game.beak).uncut <= max_thickness - pecks
     invariant has_not_healed(old game.shell, game.shell)
+      and has_same_holes(old game.shell, game.shell)
 
+    if game.shell.at(game.beak).is_cracked() { return }
     rest(edit game)
     game.act(:peck)
   }
@@ -105,5 +112,5 @@ test "the slow way gets an exhausted chick out" {
   while game.chick.can(:turn) { game.act(:left) }
   while not game.chick.is_dozing() { game.tick() }
   hatch(edit game)
-  expect game.stage is :hatched
+  expect game.stage is :hatched and game.shell.holes().is_empty()
 }

@@ -2,7 +2,7 @@
 import ./egg { Egg }
 import ./game { Action, Game, tick_time }
 import ./portrait { Lift, max_lift }
-import ./shelf { Hatchling, Shelf, adds_only, keeps }
+import ./shelf { Hatchling, Shelf, adds_only, keeps, keeps_other_records }
 import ./shell { has_not_healed }
 import ./ticker { Ticker }
 
@@ -62,6 +62,8 @@ pub fn App.act(edit self, action: Action, now: Moment) {
   } else {
     @unsaved == old @unsaved and @shelf.hatchlings == old @shelf.hatchlings
   }
+
+  claim keeps_other_records(old @shelf, @shelf, @game.egg.kind)
 
   @game.act(action)
   if @game.stage is :hatched {

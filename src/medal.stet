@@ -15,7 +15,27 @@ pub table limit(kind: Kind, medal: Medal) -> Duration {
 
 // Returns the best medal whose limit this time is strictly under.
 pub fn earned(kind: Kind, time: Duration) -> Medal? {
+  claim every medal: Medal { is_as_good(result, medal) == (time < limit(kind, medal)) }
+
   Medal.all.first_where(medal => time < limit(kind, medal))
+}
+
+spec fn is_as_good(earned: Medal?, other: Medal) -> Bool {
+  earned is some(medal) and Int(medal) <= Int(other)
+}
+
+// A quicker chick never gets a worse medal.
+claim every kind: Kind, quick: Duration, slow: Duration {
+  if quick <= slow and earned(kind, slow) is some(medal) { is_as_good(earned(kind, quick), medal) }
+}
+
+// The limit that a chick is shown is one that it missed, and beating it would earn a better medal.
+claim every kind: Kind, time: Duration {
+  if next_better(earned(kind, time)) is some(next) {
+    time >= limit(kind, next)
+  } else {
+    earned(kind, time) == :gold
+  }
 }
 
 pub table next_better(medal: Medal?) -> Medal? {

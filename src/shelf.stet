@@ -21,8 +21,10 @@ pub data Hatchling {
 
 pub fn Hatchling.egg(self) -> Egg { Egg { kind: @kind, seed: @seed } }
 
+pub spec fn Hatchling.is_out_of(self, egg: Egg) -> Bool { @kind == egg.kind and @seed == egg.seed }
+
 pub spec fn Hatchling.is_from(self, game: Game) -> Bool {
-  @kind == game.egg.kind and @seed == game.egg.seed and @time == game.time and @shell == game.shell
+  @is_out_of(game.egg) and @time == game.time and @shell == game.shell
 }
 
 pub fn Hatchling.of(game: Game, now: Moment) -> Hatchling {
@@ -57,11 +59,21 @@ pub spec fn adds_only(before: Shelf, after: Shelf, hatchling: Hatchling) -> Bool
     and after.hatchlings.size == before.hatchlings.size + added
 }
 
+// Every kind but this one has the record holder and the best time that it had.
+pub spec fn keeps_other_records(before: Shelf, after: Shelf, kind: Kind) -> Bool {
+  every other: Kind {
+    other == kind
+      or (after.quickest(other) == before.quickest(other)
+        and after.best_time(other) == before.best_time(other))
+  }
+}
+
 pub fn Shelf.new() -> Shelf { Shelf {} }
 
 // A save that seemed to fail may have worked, so adding a chick again does nothing.
 pub fn Shelf.add(edit self, hatchling: Hatchling) {
   claim adds_only(old self, self, hatchling)
+  claim keeps_other_records(old self, self, hatchling.kind)
 
   @hatchlings.push_unique(hatchling)
 }
@@ -83,9 +95,27 @@ pub fn Shelf.quickest(self, kind: Kind) -> Size? {
   if @hatchlings[best].kind == kind { best } else { none }
 }
 
-pub fn Shelf.best_time(self, kind: Kind) -> Duration? { @hatchlings[try @quickest(kind)].time }
+pub fn Shelf.best_time(self, kind: Kind) -> Duration? {
+  claim every hatchling in @hatchlings {
+    if hatchling.kind == kind { result is some(best) and best <= hatchling.time }
+  }
+
+  claim if result is some(best) {
+    any hatchling in @hatchlings { hatchling.kind == kind and hatchling.time == best }
+  }
+
+  @hatchlings[try @quickest(kind)].time
+}
 
 pub fn Shelf.best_time_on(self, egg: Egg) -> Duration? {
+  claim every hatchling in @hatchlings {
+    if hatchling.is_out_of(egg) { result is some(best) and best <= hatchling.time }
+  }
+
+  claim if result is some(best) {
+    any hatchling in @hatchlings { hatchling.is_out_of(egg) and hatchling.time == best }
+  }
+
   @hatchlings
     .filter_map(hatchling => if hatchling.egg() == egg { hatchling.time } else { none })
     .min()

@@ -72,7 +72,7 @@ fn show_egg(edit app: App) {
 fn show_shelf(edit app: App) {
   claim before App.start_egg(current, started) {
     random_seed returned started.seed
-      or (current.selected_hatchling() is some(hatchling) and hatchling.egg() == started)
+      or (current.selected_hatchling() is some(hatchling) and hatchling.is_out_of(started))
   }
 
   centered((edit frame) => shelf_screen.draw(edit frame, app))

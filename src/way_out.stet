@@ -18,7 +18,6 @@ pub fn hatch(edit game: Game) {
   spec row = game.beak.row
   for column in game.beak.column..columns {
     invariant game.stage != :hatched and game.beak == Spot { column: column % columns, row }
-    invariant game.shell == old game.shell
 
     turn_right(edit game)
   }

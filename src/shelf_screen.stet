@@ -1,6 +1,7 @@
 // The screen that shows the broken shells side by side, and the selected one unrolled.
 import extra/tui { Frame }
 import ./app { App }
+import ./egg { Kind }
 import ./medal { Medal }
 import ./paint { cream, ink, muted }
 import ./portrait
@@ -96,6 +97,9 @@ fn draw_map(edit frame: Frame, hatchling: Hatchling) {
 fn draw_shells(edit frame: Frame, app: App) {
   hatchlings = app.shelf.hatchlings
   first = max(min(app.selected - slots / 2, hatchlings.size - slots), 0)
+
+  // Finding a record holder reads the whole shelf, so it's done once for each kind that's in view.
+  var holders = Map<Kind, Size?>()
   for slot, hatchling in hatchlings[first..].first_items(slots) {
     position = first + slot
     left = slots_left + slot * slot_width
@@ -103,7 +107,8 @@ fn draw_shells(edit frame: Frame, app: App) {
     lift = if is_selected { app.lift } else { resting_lift }
     portrait.draw_broken(edit frame, left, plank_row - 1, hatchling, lift, is_selected)
 
-    star = if app.shelf.quickest(hatchling.kind) == position { "*" } else { "" }
+    holder = holders.get_or_insert_by(hatchling.kind, () => app.shelf.quickest(hatchling.kind))
+    star = if holder == position { "*" } else { "" }
     label = "{name(position)} {paint.stopwatch(hatchling.time)}{star}"
     style = if is_selected { ink(paint.night, paint.yolk, bold: true) } else { ink(cream, wood) }
     frame.put(left + (portrait.width - label.size) / 2, plank_row, label, style)

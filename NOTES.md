@@ -41,7 +41,8 @@ These hold for every kind of egg.
 - All chicks share one shelf, but "best", the star and "off the record" go by kind. Of two equal times, the earlier chick has the star.
 - A time earns a medal only if it's strictly under the limit.
 - The kind last started, which n uses, may have come from `--kind`, from 1, 2 or 3, or from a retry.
-- A chick that was saved before there were kinds is a hen.
+- A chick that was saved before there were kinds is a hen. A build from before then refuses a shelf that this one has saved a chick to, as damaged, and leaves it as it was.
+- The beak hides a pore that it's on, and the line beside the pulse then names it. On the shelf, a pore that was opened is drawn as a hole.
 - Quitting, or starting another egg, abandons an unfinished one without asking.
 - A failed save is shown, and tried again at the next hatching and on quitting. If it still fails, the program exits with 1.
 - A shelf is refused before the game takes over the terminal. The game exits with 1, and leaves what's at the path as it was. Standard error has the path, what's wrong, and the advice to use `--shelf FILE`, or for a damaged file also to move it aside.

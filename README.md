@@ -5,6 +5,7 @@ You're a chick inside a shell, which is shown as an unrolled map. Cut a ring of 
     stet build
     tmp/main
     tmp/main --seed 7 --shelf tmp/shelf    # a chosen egg, and a shelf of its own
+    tmp/main --kind goose                  # hen, duck or goose, with or without --seed
 
 It needs a terminal of at least 80 by 24. The map can be read without color, but the pictures of eggs need it. The shelf is kept in `$XDG_DATA_HOME/out-of-the-egg`, or else in `~/.local/share/out-of-the-egg`.
 
@@ -19,37 +20,57 @@ A link in the default folder can't lead out of that folder, even if `--shelf` na
 | Space | peck | |
 | Enter or p | push | |
 | s | pause, and see the shelf | go back |
-| n, r | | start a new egg, or retry the selected one |
+| 1, 2, 3 | | start a random hen, duck or goose egg |
+| n | | start a random egg of the kind last started |
+| r | | retry the selected chick's egg |
+| b | | select the record holder of the selected chick's kind |
 | q | quit | quit |
+
+## The kinds of egg
+An egg is a kind and a number, which together always give the same shell. All chicks share the shelf, but each kind has its own record, which is marked with a star. A time strictly under a limit earns its medal.
+
+| Kind | Its shell | Its picture | Gold | Silver | Bronze |
+|-|-|-|-|-|-|
+| Hen | patches of thin and thick | pale or brown | 18 s | 25 s | 35 s |
+| Duck | thick, but for one pale vein | slender and blue | 18 s | 25 s | 35 s |
+| Goose | thicker than a hen's, with four pores | blunt, and violet with white spots | 35 s | 45 s | 60 s |
+
+Chicks that were saved before there were kinds are hens. Once this version has saved a chick, earlier versions can't read that shelf.
 
 ## How to hatch quickly
 - **Peck when the beak turns green.** That's the crest of the pulse. A tired chick pecks feebly, so skip a beat now and then.
-- **Keep to the middle row.** Pale shell is thin, so cracks run farther there, but a detour to it doesn't pay. On eggs 100 to 299, a test player averaged 21.5 seconds along the middle, 22.8 following the pale shell and 30.6 following the dark.
+- **In a hen's egg, keep to the middle row.** Pale shell is thin, so cracks run farther there, but a detour to it doesn't pay. On eggs 100 to 299, a test player averaged 21.5 seconds along the middle, 22.8 following the pale shell and 30.6 following the dark.
+- **In a duck's, follow the vein.** On eggs 100 to 139, a test player averaged 20.0 seconds along it, and earned silver or better on 37 of the 40. One who kept to a single row until bridges were marked averaged 37.1, 33.8, 31.7, 30.8, 28.2, 31.5, 31.3, 33.6 and 36.0, from the top row to the bottom. So the vein takes 29% less time than the best row.
+- **In a goose's, open each pore as you pass it.** A pore has an `@`, and a hole opens nowhere else. Crack it, and then peck it again. On eggs 100 to 139, a test player who did so averaged 34.3 seconds, and earned silver or better on all 40. One who opened none averaged 62.8, so the pores take 45% less time.
 - **Peck two cells beyond the last crack,** since cracks run both ways.
 - **Peck on a crack to open an air hole.** More breath brings strength back faster, and a chick with none dozes off. A hole's air fades as you turn away from it.
-- **You needn't cut it all.** Once the bridges hold less than your best push, push on the green. Under 25 seconds is a good time.
+- **You needn't cut it all.** Once the bridges hold less than your best push, push on the green.
 
 ## What's proved
-No move or tick runs forever. The rest is about moves, ticks and saves that finish. That none of them panics, and that a save comes to an end, are only tested.
+No move or tick runs forever. The rest is about moves, ticks and saves that finish. That none of them panics, and that a save comes to an end, are only tested. It all holds for every kind of egg.
 
 - **The cap.** A push takes it off exactly when the chick is able to push, and some ring around the egg is either cracked all the way or has bridges weaker than that push. This covers rings of every shape, including those that cross the seam at a corner or double back over it, but never a loop that misses a column of the map. No other move, and no passing of time, takes the cap off.
 - **The advice to push.** On the pulse's crest, once the clock has started, the advice is "The cap is loose" exactly when a push would take it off. Drawing that line is only tested.
 - **The shell.** No move and no passing of time heals a cell or closes a hole, and only a peck does damage. Opening, browsing and closing the shelf leave the game just as it was.
+- **Holes and pores.** A move opens a hole exactly when it's a peck of force 5 or more on a crack, which in a goose's egg has to be a pore. A goose's shell never has a hole anywhere else. It has four pores, which never move, at least six columns apart either way round and none on the middle row. Drawing them, and that a closed one gives no air, are only tested.
 - **Efforts.** A turn, a peck or a push costs its strength, and aiming doesn't change the chick's body. An effort that's beyond the chick leaves it and the shell as they were. A peck cuts its cell as deep as its gauge says, and on the crest a push breaks any bridges that hold less than the "best push". Drawing those numbers, and that each key makes just its own move, are only tested.
-- **A way out.** However a game has been played, resting makes the chick fit to push, and there are moves that hatch it. src/way_out.stet has them.
+- **A way out.** However a game has been played, resting makes the chick fit to push, and there are moves that hatch it without opening any hole or pore. src/way_out.stet has them.
 - **The score.** The first move starts the clock, each tick after it adds 50 ms, and moves add nothing. A pause adds nothing, and all the time between pauses counts, however short it is and however late the program reads its clock. Once the chick is out, its time and its shell don't change. Telling when the game is paused, and that the chick lives through every tick, are only tested.
-- **The shelf.** A chick that hatches goes on it once, with its own egg, time and shell, and no other comes or goes during a run. The chick waits to be saved until a save of it has succeeded, and however the game ends, short of a crash or a kill, there's one more try. The bytes that a save produces read back with every earlier chick in its place, the new one and no other. Getting those bytes into the file is only tested.
+- **The shelf.** A chick that hatches goes on it once, with its own kind, number, time and shell, and no other comes or goes during a run. The chick waits to be saved until a save of it has succeeded, and however the game ends, short of a crash or a kill, there's one more try. The bytes that a save produces read back with every earlier chick in its place, the new one and no other. Getting those bytes into the file is only tested.
 - **Starting.** The game takes over the terminal only after it has opened an ordinary file at the path where it will save, and has read a shelf. The bytes that starting offers to write are an empty shelf if there's no file, and otherwise just those that the file has. Nothing but that and a save writes a file. That a good shelf isn't refused, that its chicks are the ones shown, and that copies take turns to write, are only tested.
-- **Records and retries.** The record is held by the earliest of the quickest chicks. An egg that's started from the shelf is the selected chick's or a random one. Drawing the star, and which key starts which egg, are only tested.
+- **Records and retries.** A kind's record is held by the earliest of its quickest chicks, and a hatching never changes another kind's record. The best time for a kind, or for one egg, is the least of its chicks' times, and there's none if it has no chicks. An egg that's started from the shelf is the selected chick's, kind included, or has a random number. Drawing the star and the bests, what b selects, and which key starts which egg, are only tested.
+- **Medals.** A time earns the best medal whose limit it's strictly under, and a quicker time never earns a worse one. Short of gold there's a next medal, whose limit the time missed. The limits themselves, that the next medal is just one step up, and drawing them, are only tested.
 
 ## What's checked at run time
-- A hole is opened only in a crack, and a shelf file with an impossible cell or a negative time is refused.
+- A hole is opened only in a crack, and a shelf file is refused if it has an impossible cell, a negative time, a goose with no pores or with a hole outside them, or pores in another kind.
 - The clock never goes back, and no key moves a chick that's out already.
 
 ## What's only tested
 - When the chick is able to push or peck and how hard, its breath, and how cracks run. Cracks are tested to run the same way wherever the seam is.
-- The advice on how to hatch quickly. Test players check that timing, resting, holes, an early push, the middle row and the spacing of pecks each save time. They're simple players, and a person may find a better route.
+- How thick each kind's shell is, the course of a duck's vein, and that hens' eggs are laid and play as they did before there were kinds.
+- The advice on how to hatch quickly. Test players check that timing, resting, holes, an early push, the middle row, the vein, the pores and the spacing of pecks each save time. They're simple players, and a person may find a better route.
 - The keys and the screens, including the map's cracks and bridges, the green beak, the gauges, and the shelf's shells and snapped bridges.
+- That a shelf file from before there were kinds still loads.
 - Whole runs with two chicks, with a save that fails and is tried again, and with another copy saving too.
 - What each refusal says, and that it comes at once and leaves the path as it was. Starting while another copy starts or saves, and on a failing disk or in a power cut.
 - Writing the file, including on a full or failing disk, in a power cut and with several saves at once. A file that's cut short is refused. One with a wrong byte is refused or still has every chick, but there's no checksum, so a time or a cell may have changed.

@@ -10,5 +10,7 @@ fn main() {
   game.wait_for("Time 0:01")
   game.press("s")
   game.wait_for("No chick has hatched yet.")
+  game.press("3")
+  game.wait_for("Goose egg")
   game.quit()
 }

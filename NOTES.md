@@ -1,7 +1,7 @@
 # Notes
 
 ## Open questions
-- The ticket on kinds says of its test players that "each should earn silver or better on most of those eggs". Here that means the one who follows the vein and the one who opens pores, and not the two that they have to beat.
+- Should a push off the green be held back even when it would take the cap off? The ticket on holding back makes no exception, but it doesn't name rule 2, which says that such a push works. So rule 2 is kept: off the green, a push still hatches the chick if the ring is closed, or if the bridges are weaker than that feebler push. Holding those back too would mean rewording rule 2, and new chicks would wait for a green that the saved ones didn't have to.
 
 ## Rules that must always hold
 These hold for every kind of egg.
@@ -16,19 +16,24 @@ These hold for every kind of egg.
 9. Starting the game, refused or not, never loses or changes a saved chick, even while another copy is starting or saving on the same shelf.
 10. A goose's shell never has a hole except in a pore.
 11. A chick competes only with its own kind. Its hatching never changes another kind's record.
+12. A push that's held back costs my chick nothing, and leaves the shell as it was.
+13. On the green, a push is never held back. It has its whole force, and costs its strength and breath.
 
 ## Other rules
 - A chick can't die. With no breath left it dozes, which costs time.
-- A closed ring still needs a push, though any push will do.
+- A closed ring still needs a push, though any push will do, on the green or off it.
 - An egg is a kind and a number, which together always give the same shell. The chick's body and pulse are the same in all.
 - A detour to thin shell needn't pay in a hen's egg.
 - A duck's shell is thick, but for one pale vein that winds over at least five rows and closes across the seam. On eggs 100 to 139, following it takes at least a fifth less time than keeping to any one row, and mostly earns silver or better.
 - A goose's shell is thicker than a hen's. It has four pores, at least six columns apart either way round, and none on the middle row. On eggs 100 to 139, opening them takes at least a fifth less time than opening none, and mostly earns silver or better.
+- Silver is asked only of the players who follow the vein or open the pores, and not of those that they have to beat.
 - Until it's opened, a pore is an ordinary cell and gives no air. It can be seen without color, whether it's whole, cracked or a bridge.
 - The shelf lasts between runs, in a file that has no checksum.
 - Cracks are connected if their cells share an edge or a corner.
 - The bridges are the uncut cells of the weakest ring, and they hold with the sum of the thickness that's left in them. A push that only equals that fails.
-- A push that fails costs strength and breath, and doesn't damage the shell.
+- A push that fails on the green costs strength and breath, and doesn't damage the shell. One that would fail off the green is held back.
+- "Held back" comes and goes as "The cap holds" does. It lasts a second and a half, or until there's news of another effort, and "The cap is loose" and the line for a dozing chick come first.
+- A chick that's dozing, or too tired to push, is told that and not "Held back", wherever the pulse is.
 - An effort that the chick hasn't the strength for does nothing and costs nothing. Turning is a small effort, and aiming is free.
 - A peck's spare force is split between the two directions. A crack that meets another stops, and its share is lost.
 - A peck on a crack opens a hole only if its force is 5 or more. A weaker one is wasted. In a goose's egg that goes only for a pore, and a peck on any other crack puts all its force into running cracks, as a peck on a hole does.

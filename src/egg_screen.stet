@@ -237,6 +237,10 @@ fn advice(game: Game) -> (Text, Rgb) {
     return ("The cap holds: a push of {force} against bridges of {hold}.", paint.orange)
   }
 
+  if news is some(:held_back) {
+    return ("Held back. Push when the beak is green.", paint.orange)
+  }
+
   if game.chick.breath < low_breath and game.air() <= chick.breath_per_tick {
     return ("Short of breath! {breath_advice(game.egg.kind)}", paint.alarm)
   }

@@ -111,14 +111,15 @@ test "the gauges show the peck as it is now, and the push as it would be on the 
   expect fresh.contains("Strength {"█".repeat(24)}  100%\n")
   expect fresh.contains("hold 99, best push 24\n")
 
+  while game.chick.pulse() < 100 { game.tick() }
   game.act(:push)
-  for _ in 0..11 { game.tick() }
+  while game.chick.phase != 11 { game.tick() }
   tired = screen(game)
   expect tired.contains("peck 6, on shell 5\n")
   expect tired.contains("Strength {"█".repeat(14)}{"░".repeat(10)}  55%\n")
-  expect tired.contains("Breath   {"█".repeat(19)}{"░".repeat(5)}  75%, no fresh air\n")
+  expect tired.contains("Breath   {"█".repeat(18)}{"░".repeat(6)}  72%, no fresh air\n")
   expect tired.contains("hold 99, best push 14\n")
-  expect tired.contains("The cap holds: a push of 5 against bridges of 99.")
+  expect tired.contains("The cap holds: a push of 24 against bridges of 99.")
 }
 
 test "the gauges show no force for an effort that the chick can't make" {
@@ -141,6 +142,19 @@ test "the beak is green just while a peck is hardest, and the pulse's pointer ke
     beak = runs[map_top + 4].first_where(run => run.text == "><") else panic("there's no beak")
     expect (beak.style.background == ink(paint.leaf).color) == (game.chick.force(:peck) == 16)
     expect frame.text().lines()[11] == "{" ".repeat(bar_left + phase)}▼"
+    game.tick()
+  }
+}
+
+test "a push that would fail is held back just while the beak isn't green" {
+  var game = Game.new(Egg { kind: each(Kind.all), seed: 1 })
+  for _ in 0..24 {
+    is_green = screen(game).contains("▼▼")
+    var pushed = copy game
+    pushed.act(:push)
+    expect screen(pushed).contains(if is_green { "The cap holds" } else { "Held back" })
+    expect (pushed.chick.strength, pushed.chick.breath)
+      == if is_green { (550, 800) } else { (1000, 1000) }
     game.tick()
   }
 }

@@ -21,7 +21,7 @@ pub type Action = left | right | up | down | peck | push
 pub type Stage = waiting | hatching | hatched
 
 // What came of the latest effort.
-pub type News = too_tired(Effort) | pecked(Peck) | cap_held(force: Int, hold: Int)
+pub type News = too_tired(Effort) | pecked(Peck) | cap_held(force: Int, hold: Int) | held_back
 
 pub data Peck { pulse: Int, cracked: List<Spot>, opened_hole: Bool }
 
@@ -178,11 +178,19 @@ fn Game.peck(edit self) {
   }))
 }
 
+// Off the crest, the chick holds back a push that would fail. One that would take the cap off has
+// to go ahead, by rule 2 of NOTES.md.
 fn Game.push(edit self) {
   force = @chick.force(:push)
+  would_open = @yields_to(force)
+  if @chick.can(:push) and @chick.pulse() < 100 and not would_open {
+    @report(:held_back)
+    return
+  }
+
   if not @spend(:push) { return }
 
-  if @yields_to(force) { @stage = :hatched } else { @report(:cap_held(force, @weakest.hold)) }
+  if would_open { @stage = :hatched } else { @report(:cap_held(force, @weakest.hold)) }
 }
 
 pub fn Game.yields_to(self, force: Int) -> Bool {

@@ -36,6 +36,20 @@ test "a ring needs a push, but the feeblest will do" {
   expect after(game, [:push]).stage is :hatched
 }
 
+test "off the green, a push takes the cap off if it's strong enough, and is otherwise held back" {
+  // Each bridge holds 4. The push is 5 in the trough, 23 just before the green and 21 just after.
+  (phase, most_bridges) = each((0, 1), (11, 3), (15, 5), (20, 5), (23, 1))
+  bridges = each(0..=6)
+  var game = nearly_cut(bridges)
+  while game.chick.phase != phase { game.tick() }
+  pushed = after(game, [:push])
+  if bridges <= most_bridges {
+    expect pushed.stage is :hatched
+  } else {
+    expect pushed.stage is :hatching and pushed.news == :held_back and pushed.chick == game.chick
+  }
+}
+
 test "the chick turns across the seam, and can't tilt off the map" {
   expect after(Game.new(hen(1)), [:right; 18]).beak == Spot { column: 0, row: 4 }
   expect after(Game.new(hen(1)), [:left; 19]).beak == Spot { column: 35, row: 4 }

@@ -1,7 +1,7 @@
 // A Session runs the view with no terminal.
 import ./egg { Kind }
 import ./grid { Spot }
-import ./players { Habits, hen }
+import ./players { Habits, duck, hen }
 import ./shelf { Hatchling, Shelf }
 
 type Player {
@@ -39,6 +39,109 @@ test "the screen says how a peck or a push went" {
   expect player.press(" ").contains("Fresh air rushes in")
   expect player.press("\r").contains("The cap holds: a push of 15")
   expect player.press("p").contains("Too tired to push")
+}
+
+const held_back_advice = "Held back. Push when the beak is green."
+
+fn player_in(egg: Egg) -> Player { Player { app: App.new(egg, Shelf.new()) } }
+
+test "a push in the trough is held back, and starts the clock as aiming does" {
+  (kind, hold) = each((Kind.hen, 99), (:duck, 72), (:goose, 182))
+  var player = player_in(Egg { kind, seed: 1 }), aimer = player_in(Egg { kind, seed: 1 })
+  _ = aimer.press("\x1b[A")
+  screen = player.press(each("\r", "p"))
+  expect screen.contains("Strength {"█".repeat(24)}  100%\n") and screen.contains("hold {hold},")
+  expect screen.contains(held_back_advice)
+
+  expect player.wait(29).contains(held_back_advice)
+  later = player.wait(1)
+  expect later.contains("Time 0:01.50") and not later.contains("Held back")
+  _ = aimer.wait(30)
+  expect player.app.game.chick == aimer.app.game.chick and player.app.game.chick.breath == 880
+  expect player.app.game.shell == aimer.app.game.shell
+}
+
+test "a push on the green's first or last tick is made, and costs its strength" {
+  var player = Player {}
+  _ = player.wait(each(16, 19))
+  screen = player.press("\r")
+  expect screen.contains("The cap holds: a push of 24 against bridges of 99.")
+  expect screen.contains("  55%\n") and player.app.game.chick.strength == 550
+}
+
+test "a push one tick before or after the green is held back, and isn't remembered" {
+  var player = Player {}
+  _ = player.wait(each(15, 20))
+  expect player.press("\r").contains(held_back_advice)
+  for _ in 0..24 {
+    expect player.wait(1).contains(held_back_advice) and player.app.game.chick.strength == 1000
+  }
+}
+
+test "a loose cap waits for a push on the green, if the one in the trough was held back" {
+  set_time_limit(120s)
+  var player = Player {}
+  while player.app.game.weakest.hold > 15 { player.play_a_move(Habits { breaks_bridges: false }) }
+  while player.app.game.chick.strength < 1000 or player.app.game.chick.breath < 1000 {
+    _ = player.wait(1)
+  }
+
+  while player.app.game.chick.phase != 0 { _ = player.wait(1) }
+  screen = player.press("\r")
+  expect screen.contains("hold 15,") and screen.contains("Strength {"█".repeat(24)}  100%\n")
+  expect screen.contains("The cap is loose. Push on the green with Enter!")
+
+  _ = player.wait(24 + 16)
+  expect player.app.game.stage is :hatching
+  expect player.press("\r").contains("hatched in")
+}
+
+test "a chick that's too tired or dozing is told that, and loses nothing by a push in the trough" {
+  (keys, ticks, strength, advice) = each(
+    ("   ", 0, 400, "Too tired to push. Strength returns on each beat."),
+    ("k", 11 * 24, 1000, "Zzz... out of breath."),
+  )
+
+  var player = Player {}
+  _ = player.press(keys)
+  _ = player.wait(ticks)
+  before = player.app.game
+  expect before.chick.strength == strength and before.chick.phase == 0
+  expect player.press("\r").contains(advice)
+  expect player.app.game.chick == before.chick and player.app.game.shell == before.shell
+}
+
+test "a peck in the trough isn't held back" {
+  var player = Player {}
+  screen = player.press(" ")
+  expect screen.contains("  80%\n") and player.app.game.chick.strength == 800
+  expect screen.contains("hold 97,") and screen.contains("Off the beat. Nothing cracks.")
+}
+
+test "ten pushes that are held back change neither a chick's time nor its shell" {
+  set_time_limit(120s)
+  var steady = player_in(duck(3)), hasty = player_in(duck(3)), pecks = 0, slips = 0
+  while not steady.app.shows_shelf {
+    if players.choose(steady.app.game, Habits {}) is some(action) {
+      _ = steady.press(players.key_for(action))
+      _ = hasty.press(players.key_for(action))
+      if action is :peck { pecks += 1 }
+    }
+
+    for _ in 0..3 {
+      if pecks == 1 and slips < 10 and hasty.app.game.chick.pulse() < 100 {
+        expect hasty.press("\r").contains(held_back_advice)
+        slips += 1
+      }
+
+      _ = steady.wait(1)
+      _ = hasty.wait(1)
+    }
+  }
+
+  expect slips == 10
+  (first, second) = (steady.app.shelf.hatchlings[0], hasty.app.shelf.hatchlings[0])
+  expect second.time == first.time and second.shell == first.shell
 }
 
 test "the pointer above the beak fills in on the crest, for players who can't see its color" {
@@ -152,13 +255,14 @@ test "a screen of any size can be drawn, and q quits it" (columns: u8, rows: u8)
   expect player.session.has_quit()
 }
 
+fn Player.play_a_move(edit self, habits: Habits) {
+  if players.choose(@app.game, habits) is some(action) { _ = @press(players.key_for(action)) }
+
+  _ = @wait(3)
+}
+
 fn Player.hatch(edit self) -> Text {
-  while not @app.shows_shelf {
-    if players.choose(@app.game, Habits {}) is some(action) { _ = @press(players.key_for(action)) }
-
-    _ = @wait(3)
-  }
-
+  while not @app.shows_shelf { @play_a_move(Habits {}) }
   @wait(12)
 }
 

@@ -101,6 +101,10 @@ pub spec fn Game.is_opened_by(self, action: Action) -> Bool {
   action == :push and @chick.can(:push) and gives_way(@shell, @chick.force(:push))
 }
 
+spec fn Game.holds_back(self, action: Action) -> Bool {
+  action == :push and @chick.can(:push) and @chick.pulse() != 100 and not @is_opened_by(action)
+}
+
 pub fn Game.act(edit self, action: Action) {
   claim (@stage == :hatched) == (old @stage == :hatched or (old self).is_opened_by(action))
   claim @time == old @time
@@ -109,13 +113,31 @@ pub fn Game.act(edit self, action: Action) {
   claim @stage != :waiting
   claim action == :peck or @shell == old @shell
 
-  // An effort costs its strength. One that's beyond the chick does nothing and costs nothing.
+  // An effort costs its strength and breath. One that's beyond the chick, or is held back, does
+  // nothing and costs nothing.
   claim if old @stage != :hatched and effort_of(action) is some(effort) {
-    if (old @chick).can(effort) {
+    if (old @chick).can(effort) and not (old self).holds_back(action) {
       @chick.strength == old @chick.strength - effort.strength
+        and @chick.breath == max(old @chick.breath - effort.breath, 0)
     } else {
       @chick == old @chick and @shell == old @shell and @beak == old @beak
     }
+  }
+
+  // A push that's held back starts the clock and is reported. It leaves no other trace, so it can't
+  // be made later, or change how a crack runs.
+  claim if old @stage != :hatched and (old self).holds_back(action) {
+    identical(self, Game { ..old self, stage: :hatching, news: some(:held_back), news_time: @time })
+  }
+
+  // Missing the green never wastes the chick's strength or breath.
+  claim if action == :push and (old @chick).pulse() < 100 {
+    @stage == :hatched or @chick == old @chick
+  }
+
+  // On the green, a push that the chick is fit for is always made, with its whole force.
+  claim if action == :push and (old @chick).can(:push) and (old @chick).pulse() == 100 {
+    @stage == :hatched or @news == :cap_held((old @chick).peak_force(:push), @weakest.hold)
   }
 
   // Aiming neither tires the chick nor refreshes it.

@@ -18,7 +18,7 @@ A link in the default folder can't lead out of that folder, even if `--shelf` na
 | ← → or h l | turn, across the seam too | browse |
 | ↑ ↓ or k j | aim | |
 | Space | peck | |
-| Enter or p | push | |
+| Enter or p | push, on the green | |
 | s | pause, and see the shelf | go back |
 | 1, 2, 3 | | start a random hen, duck or goose egg |
 | n | | start a random egg of the kind last started |
@@ -45,6 +45,7 @@ Chicks that were saved before there were kinds are hens. Once this version has s
 - **Peck two cells beyond the last crack,** since cracks run both ways.
 - **Peck on a crack to open an air hole.** More breath brings strength back faster, and a chick with none dozes off. A hole's air fades as you turn away from it.
 - **You needn't cut it all.** Once the bridges hold less than your best push, push on the green.
+- **Missing the green with a push costs nothing.** The chick holds back, and keeps its strength and breath. The press isn't remembered, so press again when the green comes. It's still a move, and starts the clock if it's your first. The one exception is a push that's strong enough to take the cap off even so, which goes ahead. A peck is never held back: off the beat it's feeble, and costs as much.
 
 ## What's proved
 No move or tick runs forever. The rest is about moves, ticks and saves that finish. That none of them panics, and that a save comes to an end, are only tested. It all holds for every kind of egg.
@@ -53,7 +54,8 @@ No move or tick runs forever. The rest is about moves, ticks and saves that fini
 - **The advice to push.** On the pulse's crest, once the clock has started, the advice is "The cap is loose" exactly when a push would take it off. Drawing that line is only tested.
 - **The shell.** No move and no passing of time heals a cell or closes a hole, and only a peck does damage. Opening, browsing and closing the shelf leave the game just as it was.
 - **Holes and pores.** A move opens a hole exactly when it's a peck of force 5 or more on a crack, which in a goose's egg has to be a pore. A goose's shell never has a hole anywhere else. It has four pores, which never move, at least six columns apart either way round and none on the middle row. Drawing them, and that a closed one gives no air, are only tested.
-- **Efforts.** A turn, a peck or a push costs its strength, and aiming doesn't change the chick's body. An effort that's beyond the chick leaves it and the shell as they were. A peck cuts its cell as deep as its gauge says, and on the crest a push breaks any bridges that hold less than the "best push". Drawing those numbers, and that each key makes just its own move, are only tested.
+- **Efforts.** A turn, a peck or a push that isn't held back costs its strength and breath, and aiming doesn't change the chick's body. An effort that's beyond the chick leaves it and the shell as they were. A peck cuts its cell as deep as its gauge says, and on the crest a push breaks any bridges that hold less than the "best push". Drawing those numbers, and that each key makes just its own move, are only tested.
+- **Holding back.** Off the pulse's crest, a push either takes the cap off or costs the chick nothing. If the chick was able to push and the cap stays on, the push is held back: it starts the clock and is reported, and nothing else in the game changes. On the crest, a push that the chick is able to make is never held back, and has its whole force. That the beak is green just on the crest, and showing "Held back", are only tested.
 - **A way out.** However a game has been played, resting makes the chick fit to push, and there are moves that hatch it without opening any hole or pore. src/way_out.stet has them.
 - **The score.** The first move starts the clock, each tick after it adds 50 ms, and moves add nothing. A pause adds nothing, and all the time between pauses counts, however short it is and however late the program reads its clock. Once the chick is out, its time and its shell don't change. Telling when the game is paused, and that the chick lives through every tick, are only tested.
 - **The shelf.** A chick that hatches goes on it once, with its own kind, number, time and shell, and no other comes or goes during a run. The chick waits to be saved until a save of it has succeeded, and however the game ends, short of a crash or a kill, there's one more try. The bytes that a save produces read back with every earlier chick in its place, the new one and no other. Getting those bytes into the file is only tested.

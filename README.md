@@ -48,20 +48,24 @@ Chicks that were saved before there were kinds are hens. Once this version has s
 - **Missing the green with a push costs nothing.** The chick holds back, and keeps its strength and breath. The press isn't remembered, so press again when the green comes. It's still a move, and starts the clock if it's your first. The one exception is a push that's strong enough to take the cap off even so, which goes ahead. A peck is never held back: off the beat it's feeble, and costs as much.
 
 ## What's proved
-No move or tick runs forever. The rest is about moves, ticks and saves that finish. That none of them panics, and that a save comes to an end, are only tested. It all holds for every kind of egg.
+A move is a turn, an aim, a peck or a push. A tick is 50 ms of play, and the crest is the top of the pulse, when the beak is green. These rules hold for every kind of egg.
+
+No move or tick runs forever. That no move, tick or save panics, and that a save comes to an end, are only tested. So are the keys and the screen, for every rule below: that a key does just its own job, and that the advice, gauges, green beak, pores, records and medals are drawn correctly.
 
 - **The cap.** A push takes it off exactly when the chick is able to push, and some ring around the egg is either cracked all the way or has bridges weaker than that push. This covers rings of every shape, including those that cross the seam at a corner or double back over it, but never a loop that misses a column of the map. No other move, and no passing of time, takes the cap off.
-- **The advice to push.** On the pulse's crest, once the clock has started, the advice is "The cap is loose" exactly when a push would take it off. Drawing that line is only tested.
+- **The advice to push.** On the crest, once the clock has started, the advice is "The cap is loose" exactly when a push would take it off.
 - **The shell.** No move and no passing of time heals a cell or closes a hole, and only a peck does damage. Opening, browsing and closing the shelf leave the game just as it was.
-- **Holes and pores.** A move opens a hole exactly when it's a peck of force 5 or more on a crack, which in a goose's egg has to be a pore. A goose's shell never has a hole anywhere else. It has four pores, which never move, at least six columns apart either way round and none on the middle row. Drawing them, and that a closed one gives no air, are only tested.
-- **Efforts.** A turn, a peck or a push that isn't held back costs its strength and breath, and aiming doesn't change the chick's body. An effort that's beyond the chick leaves it and the shell as they were. A peck cuts its cell as deep as its gauge says, and on the crest a push breaks any bridges that hold less than the "best push". Drawing those numbers, and that each key makes just its own move, are only tested.
-- **Holding back.** Off the pulse's crest, a push either takes the cap off or costs the chick nothing. If the chick was able to push and the cap stays on, the push is held back: it starts the clock and is reported, and nothing else in the game changes. On the crest, a push that the chick is able to make is never held back, and has its whole force. That the beak is green just on the crest, and showing "Held back", are only tested.
+- **Holes and pores.** A move opens a hole exactly when it's a peck of force 5 or more on a crack, which in a goose's egg has to be a pore. A goose's shell never has a hole anywhere else. It has four pores, which never move, at least six columns apart either way round and none on the middle row. That a closed pore gives no air is only tested.
+- **Efforts.** Turns, pecks and pushes each have a fixed cost in strength and breath, unless the push is held back. Aiming is free. An effort that's beyond the chick leaves it and the shell as they were. A peck cuts its cell as deep as its force, and on the crest a push breaks any bridges that hold less than the "best push". How large the costs and forces are is only tested.
+- **Holding back.** Off the crest, a push either takes the cap off or costs the chick nothing. If the chick was able to push and the cap stays on, the push is held back: it starts the clock and is reported, and nothing else in the game changes. On the crest, a push that the chick is able to make is never held back, and has its whole force.
 - **A way out.** However a game has been played, resting makes the chick fit to push, and there are moves that hatch it without opening any hole or pore. src/way_out.stet has them.
-- **The score.** The first move starts the clock, each tick after it adds 50 ms, and moves add nothing. A pause adds nothing, and all the time between pauses counts, however short it is and however late the program reads its clock. Once the chick is out, its time and its shell don't change. Telling when the game is paused, and that the chick lives through every tick, are only tested.
-- **The shelf.** A chick that hatches goes on it once, with its own kind, number, time and shell, and no other comes or goes during a run. The chick waits to be saved until a save of it has succeeded, and however the game ends, short of a crash or a kill, there's one more try. The bytes that a save produces read back with every earlier chick in its place, the new one and no other. Getting those bytes into the file is only tested.
-- **Starting.** The game takes over the terminal only after it has opened an ordinary file at the path where it will save, and has read a shelf. The bytes that starting offers to write are an empty shelf if there's no file, and otherwise just those that the file has. Nothing but that and a save writes a file. That a good shelf isn't refused, that its chicks are the ones shown, and that copies take turns to write, are only tested.
-- **Records and retries.** A kind's record is held by the earliest of its quickest chicks, and a hatching never changes another kind's record. The best time for a kind, or for one egg, is the least of its chicks' times, and there's none if it has no chicks. An egg that's started from the shelf is the selected chick's, kind included, or has a random number. Drawing the star and the bests, what b selects, and which key starts which egg, are only tested.
-- **Medals.** A time earns the best medal whose limit it's strictly under, and a quicker time never earns a worse one. Short of gold there's a next medal, whose limit the time missed. The limits themselves, that the next medal is just one step up, and drawing them, are only tested.
+- **The score.** The first move starts the clock, each tick after it adds 50 ms, and moves add nothing. Once the chick is out, its time and its shell don't change.
+- **Pauses.** A pause adds nothing, and all the time between pauses counts. That's proved for each reading of the clock, however soon or late it comes. Telling when the game is paused, that opening the shelf keeps a partly played tick, and that the chick lives through every tick, are only tested. That a move keeps a partly played tick is neither proved nor tested.
+- **The shelf.** A chick that hatches goes on it once, with its own kind, number, time and shell, and no other comes or goes during a run. That two chicks who played an egg in just the same way are both kept is only tested.
+- **Saving.** A chick waits to be saved until a save of it has succeeded. However the game ends, short of a crash or a kill, there's one more try. A save must lose no earlier chick, but only its middle step is proved: adding a chick to a shelf's bytes keeps every chick in them in its place, and adds no other. That a save uses your shelf's file, starts from what's in it and writes the result back is only tested.
+- **Starting.** The game takes over the terminal only after it has opened an ordinary file and read a shelf. Starting asks to write an empty shelf only if there's no file, and never asks to change one that's there. Only starting and saving write a file. That a good shelf isn't refused, that its chicks are the ones shown, and that copies take turns to write, are only tested.
+- **Records and retries.** A kind's record is held by the earliest of its quickest chicks, and a hatching never changes another kind's record. The best time for a kind, or for one egg, is the least of its chicks' times, and there's none if it has no chicks. An egg that's started from the shelf is the selected chick's, kind included, or has a random number.
+- **Medals.** A time earns the best medal whose limit it's strictly under, and a quicker time never earns a worse one. Short of gold there's a next medal, whose limit the time missed. The limits themselves, and that the next medal is just one step up, are only tested.
 
 ## What's checked at run time
 - A hole is opened only in a crack, and a shelf file is refused if it has an impossible cell, a negative time, a goose with no pores or with a hole outside them, or pores in another kind.

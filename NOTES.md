@@ -1,7 +1,7 @@
 # Notes
 
 ## Open questions
-- Should a push off the green be held back even when it would take the cap off? The ticket on holding back makes no exception, but it doesn't name rule 2, which says that such a push works. So rule 2 is kept: off the green, a push still hatches the chick if the ring is closed, or if the bridges are weaker than that feebler push. Holding those back too would mean rewording rule 2, and new chicks would wait for a green that the saved ones didn't have to.
+None.
 
 ## Rules that must always hold
 These hold for every kind of egg.
@@ -21,7 +21,7 @@ These hold for every kind of egg.
 
 ## Other rules
 - A chick can't die. With no breath left it dozes, which costs time.
-- A closed ring still needs a push, though any push will do, on the green or off it.
+- A closed ring still needs a push, though any push will do. A push off the green that's strong enough to take the cap off isn't held back.
 - An egg is a kind and a number, which together always give the same shell. The chick's body and pulse are the same in all.
 - A detour to thin shell needn't pay in a hen's egg.
 - A duck's shell is thick, but for one pale vein that winds over at least five rows and closes across the seam. On eggs 100 to 139, following it takes at least a fifth less time than keeping to any one row, and mostly earns silver or better.

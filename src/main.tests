@@ -586,3 +586,64 @@ test "every refusal gives the shelf's whole path and a way to play, and changes 
   expect message.contains(path) and message.contains("--shelf FILE")
   expect look == (io.stat_no_follow(system.any_path(path)) catch _ { none }, Fs.files)
 }
+
+// Runs main, and does this to the shelf once the game has read it. Returns the exit code.
+fn run_after<E>(mishap: concurrent fn() fails E) -> u8 {
+  tasks.all(
+    () => main(),
+    () => {
+      _ = tasks.sleep(1s)
+      mishap()
+    },
+  ).0
+}
+
+// Puts the three hens at this path, and returns them.
+fn put_old_shelf(path: Path = "shelf") -> List<shelf.Hatchling> {
+  io.save(path, three_chicks)
+  shelf.load(path).hatchlings
+}
+
+test "a save brings back the chicks of a file that was removed, or replaced by an empty shelf" {
+  set_time_limit(120s)
+  run_as_written()
+  hens = put_old_shelf()
+  is_replaced = each(false, true)
+  time = type_a_hatching()
+  Stdin.after(1m, "q")
+  exit_code = run_after(() => {
+    io.remove("shelf")
+    if is_replaced { _ = shelf.open("shelf") }
+  })
+
+  expect exit_code == 0 and saved_times() == [15600ms, 16800ms, 18s, time]
+  expect shelf.load("shelf").hatchlings[..3] == hens
+  expect look_at_shelf().contains("Pip 0:15.60*    Dot 0:16.80   Hazel 0:18.00")
+}
+
+test "a file that was removed stays gone if no chick hatches" {
+  run_as_written()
+  _ = put_old_shelf()
+  Stdin.after(2s, " q")
+  expect run_after(() => io.remove("shelf")) == 0 and io.list_names(".").is_empty()
+}
+
+test "the chicks that were missing follow those that another copy has saved in a new file" {
+  set_time_limit(120s)
+  run_as_written()
+  _ = put_old_shelf()
+  Env.arguments += ["--kind", "duck"]
+  egg = players.duck(1)
+  first = type_a_hatching(egg: egg)
+  Stdin.after(1m, "r")
+  second = type_a_hatching(1m, egg: egg)
+  exit_code = run_beside(() => {
+    _ = tasks.sleep(1s)
+    io.remove("shelf")
+    shelf.save("shelf", players.hatchling(90s, :goose))
+    _ = tasks.sleep(first + 1s)
+    expect saved_times() == [90s, 15600ms, 16800ms, 18s, first]
+  })
+
+  expect exit_code == 0 and saved_times() == [90s, 15600ms, 16800ms, 18s, first, second]
+}

@@ -1,6 +1,7 @@
 // out-of-the-egg [--kind KIND] [--seed N] [--shelf FILE]
 //
 // Runs the game on the terminal until the player quits, and saves each shell as its chick hatches.
+import bytes
 import cli
 import io
 import screen_io { ScreenIo }
@@ -52,6 +53,14 @@ fn shelf_path(options: Options) -> Path {
 
 fn save_new_shells(path: Path, edit app: App) {
   claim if succeeds { app.unsaved.is_empty() }
+
+  // A chick counts as saved only once a save has made a file with every chick that the game shows.
+  claim before App.mark_first_saved(current) {
+    any shelf.with_added returned contents {
+      bytes.try_decode<shelf.Shelf>(contents) is some(saved)
+        and every hatchling in current.shelf.hatchlings { saved.hatchlings.has(hatchling) }
+    }
+  }
 
   while app.unsaved.first() is some(hatchling) {
     shelf.save(path, hatchling)

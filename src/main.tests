@@ -6,6 +6,7 @@ import tasks
 import unix { FakeTerminal }
 import extra/tui
 import ./game { Game }
+import ./grid
 import ./maps
 import ./players { Habits, goose, hen }
 
@@ -646,4 +647,54 @@ test "the chicks that were missing follow those that another copy has saved in a
   })
 
   expect exit_code == 0 and saved_times() == [90s, 15600ms, 16800ms, 18s, first, second]
+}
+
+// Plays the egg to the end, with no screen.
+fn hatch_in(edit app: App) {
+  while app.game.stage is not :hatched {
+    app.keep_time(app.ticker.read_at + game.tick_time * 3, true)
+    if players.choose(app.game, Habits {}) is some(action) { app.act(action, Clock.now()) }
+  }
+}
+
+// These differ from the first in just one thing, so a shortcut in telling chicks apart loses one.
+fn similar_chicks() -> List<shelf.Hatchling> {
+  plain = players.hatchling(9s)
+  var dented = copy plain
+  _ = dented.shell.cut(grid.Spot { column: 35, row: 8 }, 1)
+  [
+    plain,
+    dented,
+    players.hatchling(8s),
+    players.hatchling(9s, :duck),
+    shelf.Hatchling { ..plain, seed: 1 },
+    shelf.Hatchling { ..plain, hatched_at: plain.hatched_at + 1ms },
+  ]
+}
+
+fn shelf_of(hatchlings: [shelf.Hatchling]) -> shelf.Shelf {
+  var made = shelf.Shelf.new()
+  for hatchling in hatchlings { made.add(hatchling) }
+  made
+}
+
+test "whatever shelf the file has become, a save adds just the chicks that it lacks, in order" {
+  set_time_limit(120s)
+  run_as_written()
+  chicks = similar_chicks()
+  earlier: List<Int> = each([], [4, 0, 2], [5, 3, 1, 0])
+  var hatched = App.new(hen(1), shelf_of(earlier.map(at => chicks[at])))
+  hatch_in(edit hatched)
+
+  // The file has up to three chicks, in every order. They may include the new one, since a save
+  // that seemed to fail may have worked.
+  choices = chicks + hatched.shelf.hatchlings.last_items(1)
+  for picks in 0..8 * 8 * 8 {
+    in_file = shelf_of([picks / 64, picks / 8 % 8, picks % 8].filter_map(at => choices.get(at)))
+    io.save("shelf", bytes.encode(in_file))
+    var app = copy hatched, expected = copy in_file.hatchlings
+    save_new_shells("shelf", edit app)
+    for hatchling in hatched.shelf.hatchlings { expected.push_unique(hatchling) }
+    expect shelf.load("shelf").hatchlings == expected
+  }
 }

@@ -1,7 +1,7 @@
 # Notes
 
 ## Open questions
-None.
+- What should a save do with a file that already has the very same chick twice, down to the moment that it hatched? The game never writes one. "Each once" would drop the second, but "those already there keep their places" and rule 7 would keep it. So both are kept, and a save never adds a chick that's there.
 
 ## Rules that must always hold
 These hold for every kind of egg.
@@ -18,6 +18,7 @@ These hold for every kind of egg.
 11. A chick competes only with its own kind. Its hatching never changes another kind's record.
 12. A push that's held back costs my chick nothing, and leaves the shell as it was.
 13. On the green, a push is never held back. It has its whole force, and costs its strength and breath.
+14. After a save that succeeds, the file has every chick that it had just before and every chick that the game shows, each once.
 
 ## Other rules
 - A chick can't die. With no breath left it dozes, which costs time.
@@ -49,6 +50,8 @@ These hold for every kind of egg.
 - A chick that was saved before there were kinds is a hen. A build from before then refuses a shelf that this one has saved a chick to, as damaged, and leaves it as it was.
 - The beak hides a pore that it's on, and the line beside the pulse then names it. On the shelf, a pore that was opened is drawn as a hole.
 - Quitting, or starting another egg, abandons an unfinished one without asking.
+- In a save, the file's chicks keep their places, and those that it lacks follow in the order shown. A damaged file is left alone.
+- Nothing is written unless a chick is unsaved. So a file that's removed after the run's last chick was saved stays gone.
 - A failed save is shown, and tried again at the next hatching and on quitting. If it still fails, the program exits with 1.
 - A shelf is refused before the game takes over the terminal. The game exits with 1, and leaves what's at the path as it was. Standard error has the path, what's wrong, and the advice to use `--shelf FILE`, or for a damaged file also to move it aside.
 - A link that leads out of the data folder is refused, even when `--shelf` names it.

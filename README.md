@@ -9,6 +9,8 @@ You're a chick inside a shell, which is shown as an unrolled map. Cut a ring of 
 
 It needs a terminal of at least 80 by 24. The map can be read without color, but the pictures of eggs need it. The shelf is kept in `$XDG_DATA_HOME/out-of-the-egg`, or else in `~/.local/share/out-of-the-egg`.
 
+A save leaves every chick that the game shows in the file, even if the file was removed or replaced during play. So quit the game before you clear a shelf.
+
 The game won't start unless it can read the shelf or make a new one, and it tells you which file is at fault. A shelf has to be an ordinary file or a link to one. It may be read-only, but then new chicks aren't saved. The default folder is made for you, but a folder for `--shelf` isn't.
 
 A link in the default folder can't lead out of that folder, even if `--shelf` names the link. Pass `--shelf` the file that it leads to instead, and ignore the line about package.stet that comes before the game's own message. Links in other folders work.
@@ -62,7 +64,7 @@ No move or tick runs forever. That no move, tick or save panics, and that a save
 - **The score.** The first move starts the clock, each tick after it adds 50 ms, and moves add nothing. Once the chick is out, its time and its shell don't change.
 - **Pauses.** A pause adds nothing, and all the time between pauses counts. That's proved for each reading of the clock, however soon or late it comes. Telling when the game is paused, that opening the shelf keeps a partly played tick, and that the chick lives through every tick, are only tested. That a move keeps a partly played tick is neither proved nor tested.
 - **The shelf.** A chick that hatches goes on it once, with its own kind, number, time and shell, and no other comes or goes during a run. That two chicks who played an egg in just the same way are both kept is only tested.
-- **Saving.** A chick waits to be saved until a save of it has succeeded. However the game ends, short of a crash or a kill, there's one more try. A save must lose no earlier chick, but only its middle step is proved: adding a chick to a shelf's bytes keeps every chick in them in its place, and adds no other. That a save uses your shelf's file, starts from what's in it and writes the result back is only tested.
+- **Saving.** A chick waits to be saved until a save of the whole shelf has succeeded, and no save is tried unless one is waiting. A save keeps every chick of the file in its place, and adds just those of the game's that it lacks, each once and in their order. It writes nothing over a damaged file. However the game ends, short of a crash or a kill, there's one more try. That the path is your shelf's, and that what a save makes gets to the disk, are only tested.
 - **Starting.** The game takes over the terminal only after it has opened an ordinary file and read a shelf. Starting asks to write an empty shelf only if there's no file, and never asks to change one that's there. Only starting and saving write a file. That a good shelf isn't refused, that its chicks are the ones shown, and that copies take turns to write, are only tested.
 - **Records and retries.** A kind's record is held by the earliest of its quickest chicks, and a hatching never changes another kind's record. The best time for a kind, or for one egg, is the least of its chicks' times, and there's none if it has no chicks. An egg that's started from the shelf is the selected chick's, kind included, or has a random number.
 - **Medals.** A time earns the best medal whose limit it's strictly under, and a quicker time never earns a worse one. Short of gold there's a next medal, whose limit the time missed. The limits themselves, and that the next medal is just one step up, are only tested.
@@ -77,6 +79,7 @@ No move or tick runs forever. That no move, tick or save panics, and that a save
 - The advice on how to hatch quickly. Test players check that timing, resting, holes, an early push, the middle row, the vein, the pores and the spacing of pecks each save time. They're simple players, and a person may find a better route.
 - The keys and the screens, including the map's cracks and bridges, the green beak, the gauges, and the shelf's shells and snapped bridges.
 - That a shelf file from before there were kinds still loads.
-- Whole runs with two chicks, with a save that fails and is tried again, and with another copy saving too.
+- Whole runs with two chicks, with a save that fails and is tried again, with a file that's removed, and with another copy saving too.
+- That a save of 20,000 chicks takes under a second. That's in slow/save_time.stet, which is run by hand.
 - What each refusal says, and that it comes at once and leaves the path as it was. Starting while another copy starts or saves, and on a failing disk or in a power cut.
 - Writing the file, including on a full or failing disk, in a power cut and with several saves at once. A file that's cut short is refused. One with a wrong byte is refused or still has every chick, but there's no checksum, so a time or a cell may have changed.

@@ -16,8 +16,8 @@ pub type App {
   pub readonly selected: Size = 0,
   // How far the selected chick has raised its cap.
   pub readonly lift: Lift = 0,
-  // The chicks that are on the shelf but not yet in its file, and why the last save failed.
-  pub readonly unsaved: List<Hatchling> = [],
+  // Whether a chick has hatched since the shelf was last saved, and why the last save failed.
+  pub readonly has_unsaved: Bool = false,
   pub save_problem: Text? = none,
 }
   // Keys can't reach an egg whose chick is out, and a shell is selected if there are any.
@@ -25,7 +25,7 @@ pub type App {
   claim @selected == 0 or @selected < @shelf.hatchlings.size
   claim every method { keeps(old @shelf, @shelf) }
   claim every method except [act] { @shelf.hatchlings == old @shelf.hatchlings }
-  claim every method except [act, mark_first_saved] { @unsaved == old @unsaved }
+  claim every method except [act, mark_saved] { @has_unsaved == old @has_unsaved }
   // Only a move or the clock changes a game, so pausing, browsing and saving can't heal its shell.
   claim every method except [start_egg, act, keep_time] { identical(@game, old @game) }
 
@@ -53,14 +53,13 @@ pub fn App.act(edit self, action: Action, now: Moment) {
   claim has_not_healed(old @game.shell, @game.shell)
   claim action == :peck or @game.shell == old @game.shell
 
-  // A new chick goes on the shelf, and waits to be saved behind any that are still waiting.
+  // A new chick goes on the shelf, and waits to be saved.
   claim if @game.stage is :hatched {
-    @unsaved.last() is some(newest)
-      and newest.is_from(@game)
-      and adds_only(old @shelf, @shelf, newest)
-      and @unsaved == old @unsaved + [newest]
+    @has_unsaved and any newest in @shelf.hatchlings {
+      newest.is_from(@game) and adds_only(old @shelf, @shelf, newest)
+    }
   } else {
-    @unsaved == old @unsaved and @shelf.hatchlings == old @shelf.hatchlings
+    @has_unsaved == old @has_unsaved and @shelf.hatchlings == old @shelf.hatchlings
   }
 
   claim keeps_other_records(old @shelf, @shelf, @game.egg.kind)
@@ -69,19 +68,12 @@ pub fn App.act(edit self, action: Action, now: Moment) {
   if @game.stage is :hatched {
     hatchling = Hatchling.of(@game, now)
     @shelf.edit_value(shelf => shelf.add(hatchling))
-    @unsaved.push(hatchling)
+    @has_unsaved = true
     (@shows_shelf, @selected, @lift) = (true, @shelf.hatchlings.size - 1, 0)
   }
 }
 
-pub fn App.mark_first_saved(edit self) {
-  require not @unsaved.is_empty()
-
-  claim @unsaved == (old @unsaved)[1..]
-
-  @unsaved.remove(0)
-  @save_problem = none
-}
+pub fn App.mark_saved(edit self) { (@has_unsaved, @save_problem) = (false, none) }
 
 // The score, and the part of a tick that's still to be added to it.
 spec fn App.time_played(self) -> Duration { @game.time + @ticker.into_tick }

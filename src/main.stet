@@ -28,10 +28,8 @@ Options is cli.Cli {
 // How long the program has to finish after a signal such as SIGTERM.
 const time_to_stop = 5s
 
-// A chick waits to be saved until a save of that very chick has succeeded.
-claim before App.mark_first_saved(app) {
-  any shelf.save(_, saved) returned _ { app.unsaved.first() == saved }
-}
+// A chick waits to be saved until a save of the whole shelf has succeeded.
+claim never uses App.mark_saved except [save_new_shells]
 
 // The game starts only once it has read a shelf's file at the path where it will save.
 claim before run_on_screen(path, _) { shelf.open(path) returned _ }
@@ -52,25 +50,28 @@ fn shelf_path(options: Options) -> Path {
 }
 
 fn save_new_shells(path: Path, edit app: App) {
-  claim if succeeds { app.unsaved.is_empty() }
+  claim app.has_unsaved == fails
+  claim before shelf.save(saved_at, shown) {
+    old app.has_unsaved and saved_at == path and shown == old app.shelf.hatchlings
+  }
 
   // A chick counts as saved only once a save has made a file with every chick that the game shows.
-  claim before App.mark_first_saved(current) {
-    any shelf.with_added returned contents {
+  claim before App.mark_saved(current) {
+    shelf.save returned _ and any shelf.with_added returned contents {
       bytes.try_decode<shelf.Shelf>(contents) is some(saved)
         and every hatchling in current.shelf.hatchlings { saved.hatchlings.has(hatchling) }
     }
   }
 
-  while app.unsaved.first() is some(hatchling) {
-    shelf.save(path, hatchling)
-    app.mark_first_saved()
+  if app.has_unsaved {
+    shelf.save(path, app.shelf.hatchlings)
+    app.mark_saved()
   }
 }
 
 // Play goes on after a failure. The save is tried again at the next hatching, and at the end.
 fn autosave(path: Path, edit app: App) {
-  if not app.unsaved.is_empty() and ui.after("save {app.shelf.hatchlings.size}", 1ms) {
+  if app.has_unsaved and ui.after("save {app.shelf.hatchlings.size}", 1ms) {
     save_new_shells(path, edit app) catch e { app.save_problem = "{e}" }
   }
 }

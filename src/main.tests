@@ -119,7 +119,7 @@ fn saved_times(path: Path = "shelf") -> List<Duration> {
 
 test "a chick is saved after the earlier ones, with the time that it took" {
   run_as_written()
-  shelf.save("shelf", players.hatchling(90s))
+  shelf.save("shelf", [players.hatchling(90s)])
   time = type_a_hatching()
   Stdin.after(1m, "q")
   expect main() == 0 and saved_times() == [90s, time]
@@ -144,7 +144,7 @@ test "every earlier chick is loaded, from under XDG_DATA_HOME if that's set" {
   Env.vars = Map.of_pairs([("HOME", "/home/ann"), ("XDG_DATA_HOME", "/data")])
   io.make_folders("/data/out-of-the-egg")
   for time in [7s, 8s, 9s] {
-    shelf.save("/data/out-of-the-egg/shelf", players.hatchling(time))
+    shelf.save("/data/out-of-the-egg/shelf", [players.hatchling(time)])
   }
 
   Stdin.after(1s, "s")
@@ -334,7 +334,7 @@ test "a chick that another copy saves during the game is kept" {
   time = type_a_hatching()
   exit_code = run_beside(() => {
     _ = tasks.sleep(1s)
-    shelf.save("shelf", players.hatchling(90s))
+    shelf.save("shelf", [players.hatchling(90s)])
     _ = tasks.sleep(1m)
   })
 
@@ -404,7 +404,7 @@ test "wherever a new shelf is put, the game starts just if a chick can be saved 
   Stdin.after(10ms, "q")
   has_started = main() == 0
   var is_saved = true
-  shelf.save(system.any_path(path), players.hatchling(9s)) catch _ { is_saved = false }
+  shelf.save(system.any_path(path), [players.hatchling(9s)]) catch _ { is_saved = false }
   expect has_started == is_saved
   expect not io.exists("gone") and not io.exists("open/gone")
 }
@@ -453,13 +453,13 @@ test "a duck takes the ducks' record and leaves the hens', and a tie doesn't tak
   run_as_written()
   Fs.files["shelf"] = copy three_chicks
   first = shelf.Hatchling { ..players.hatchling(25s, :duck), seed: 3 }
-  shelf.save("shelf", first)
+  shelf.save("shelf", [first])
   four = look_at_shelf()
   expect four.contains("Bean hatched in 0:25.00, the best time!") and four.contains("chick 4 of 4")
   expect four.contains("Duck egg 3, bronze (silver is under 25 s)")
   expect four.contains("Pip 0:15.60*") and four.contains("Bean 0:25.00*")
 
-  shelf.save("shelf", shelf.Hatchling { ..first, hatched_at: first.hatched_at + 1m })
+  shelf.save("shelf", [shelf.Hatchling { ..first, hatched_at: first.hatched_at + 1m }])
   Env.arguments = ["--kind", "goose", "--shelf", "shelf"]
   five = look_at_shelf()
   expect five.contains("chick 5 of 5") and five.contains("Olive 0:25.00") and five.count("*") == 2
@@ -487,8 +487,10 @@ test "a goose that opens no pore hatches, and a later run shows its pores where 
 test "the longest egg number fits, in play and on the shelf, with everything else" {
   run_as_written()
   number = "-9223372036854775808"
-  shelf.save("shelf", players.hatchling(100m, :goose))
-  shelf.save("shelf", shelf.Hatchling { ..players.hatchling(101m, :goose), seed: Int.min_value() })
+  shelf.save("shelf", [players.hatchling(100m, :goose)])
+  shelf.save("shelf", [
+    shelf.Hatchling { ..players.hatchling(101m, :goose), seed: Int.min_value() },
+  ])
   Env.arguments = ["--kind", "goose", "--seed", number, "--shelf", "shelf"]
 
   in_play = look_at_shelf("s")
@@ -514,7 +516,7 @@ test "a read-only shelf starts the game, and isn't written, even in a read-only 
 
 test "a chick that another copy saves just after this one has found no file is kept" {
   run_as_written()
-  shelf.save("shelf", players.hatchling(90s))
+  shelf.save("shelf", [players.hatchling(90s)])
   Disk.open.answer_next(:failed(:missing))
   expect look_at_shelf().contains("chick 1 of 1") and saved_times() == [90s]
 }
@@ -641,7 +643,7 @@ test "the chicks that were missing follow those that another copy has saved in a
   exit_code = run_beside(() => {
     _ = tasks.sleep(1s)
     io.remove("shelf")
-    shelf.save("shelf", players.hatchling(90s, :goose))
+    shelf.save("shelf", [players.hatchling(90s, :goose)])
     _ = tasks.sleep(first + 1s)
     expect saved_times() == [90s, 15600ms, 16800ms, 18s, first]
   })

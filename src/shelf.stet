@@ -59,6 +59,18 @@ pub spec fn adds_only(before: Shelf, after: Shelf, hatchling: Hatchling) -> Bool
     and after.hatchlings.size == before.hatchlings.size + added
 }
 
+// The earlier chicks keep their places, and are followed by just those of `shown` that they lack,
+// each once, and in the order shown.
+spec fn merges(earlier: [Hatchling], shown: [Hatchling], after: [Hatchling]) -> Bool {
+  after.starts_with(earlier)
+    and (every hatchling in shown { after.has(hatchling) })
+    and every i in earlier.size..after.size {
+      not after[..i].has(after[i]) and any at, hatchling in shown {
+        hatchling == after[i] and every sooner in shown[..at] { after[..i].has(sooner) }
+      }
+    }
+}
+
 // Every kind but this one has the record holder and the best time that it had.
 pub spec fn keeps_other_records(before: Shelf, after: Shelf, kind: Kind) -> Bool {
   every other: Kind {
@@ -70,12 +82,46 @@ pub spec fn keeps_other_records(before: Shelf, after: Shelf, kind: Kind) -> Bool
 
 pub fn Shelf.new() -> Shelf { Shelf {} }
 
-// A save that seemed to fail may have worked, so adding a chick again does nothing.
 pub fn Shelf.add(edit self, hatchling: Hatchling) {
   claim adds_only(old self, self, hatchling)
   claim keeps_other_records(old self, self, hatchling.kind)
 
   @hatchlings.push_unique(hatchling)
+}
+
+// Adds the chicks that aren't here yet, in their order.
+fn Shelf.add_all(edit self, shown: [Hatchling]) {
+  claim merges(old @hatchlings, shown, @hatchlings)
+
+  var places = Map<Tag, Size>()
+  for at, hatchling in @hatchlings {
+    invariant is_index_of(places, @hatchlings[..at])
+
+    places[hatchling.tag()] = at
+  }
+
+  for done, hatchling in shown {
+    invariant merges(old @hatchlings, shown[..done], @hatchlings)
+    invariant is_index_of(places, @hatchlings)
+
+    is_here = places.get(hatchling.tag()) is some(at)
+      and (@hatchlings[at] == hatchling or @hatchlings.has(hatchling))
+    if not is_here {
+      places[hatchling.tag()] = @hatchlings.size
+      @hatchlings.push(hatchling)
+    }
+  }
+}
+
+// Two chicks hardly ever share a tag, so it finds one on a large shelf without a search, and is far
+// quicker to hash than a shell.
+type Tag = (Moment, Int, Duration)
+
+fn Hatchling.tag(self) -> Tag { (@hatched_at, @seed, @time) }
+
+spec fn is_index_of(places: Map<Tag, Size>, hatchlings: [Hatchling]) -> Bool {
+  (every _, at in places { at < hatchlings.size })
+    and every hatchling in hatchlings { places.has(hatchling.tag()) }
 }
 
 // Returns the position of a kind's quickest chick. A record has to be beaten, and not just equaled.
@@ -199,27 +245,32 @@ pub fn make_if_missing(path: Path) {
   })
 }
 
-// Adds to what the file holds now, which another copy of the game may have added to.
-pub fn save(path: Path, hatchling: Hatchling) {
-  claim if succeeds { io.update returned _ }
+// Adds whichever of these chicks the file lacks. Since the game read it, another copy may have
+// added to it, or it may have been removed or replaced.
+pub fn save(path: Path, shown: [Hatchling]) {
+  claim if succeeds { io.update(path, _, _, _) returned _ }
   claim never uses files except [io.update]
 
-  io.update(path, wait: turn_wait, contents => with_added(contents, hatchling))
+  io.update(path, wait: turn_wait, contents => {
+    claim if succeeds { is_saved_over(contents, shown, result) }
+    claim fails == (contents is some(saved) and bytes.try_decode<Shelf>(saved) is none)
+
+    with_added(contents, shown)
+  })
 }
 
-fn with_added(contents: [u8]?, hatchling: Hatchling) -> List<u8> {
-  claim if succeeds {
-    bytes.try_decode<Shelf>(result) is some(after)
-      and if contents is some(saved) {
-        bytes.try_decode<Shelf>(saved) is some(before) and adds_only(before, after, hatchling)
-      } else {
-        after.hatchlings == [hatchling]
-      }
-  }
+spec fn is_saved_over(contents: [u8]?, shown: [Hatchling], written: [u8]) -> Bool {
+  bytes.try_decode<Shelf>(written) is some(after)
+    and if contents is some(saved) {
+      bytes.try_decode<Shelf>(saved) is some(before)
+        and merges(before.hatchlings, shown, after.hatchlings)
+    } else {
+      merges([], shown, after.hatchlings)
+    }
+}
 
-  claim fails == (contents is some(saved) and bytes.try_decode<Shelf>(saved) is none)
-
+fn with_added(contents: [u8]?, shown: [Hatchling]) -> List<u8> {
   var shelf = decode(contents)
-  shelf.add(hatchling)
+  shelf.add_all(shown)
   bytes.encode(shelf)
 }

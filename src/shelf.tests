@@ -13,13 +13,13 @@ test "a shell breaks along its weakest ring, and is the same when it's read back
   for column, row in hatched.rim { expect game.weakest.spots.has(grid.Spot { column, row }) }
   expect game.weakest.spots.all(spot => spot.row <= hatched.rim[spot.column])
 
-  save("shelf", hatched)
+  save("shelf", [hatched])
   expect load("shelf").hatchlings == [hatched]
 }
 
 test "a chick that's saved twice is on the shelf once" {
   expect open("shelf").hatchlings.is_empty()
-  for time in [30s, 20s, 30s] { save("shelf", hatchling(time)) }
+  for time in [30s, 20s, 30s] { save("shelf", [hatchling(time)]) }
   expect saved_times() == [30s, 20s]
 }
 
@@ -52,12 +52,12 @@ test "records agree with a plain search, and go by kind" (entries: [(Kind, Bool,
 test "a file that isn't a shelf is left alone" {
   Fs.files["shelf"] = copy "shopping list".bytes
   expect open("shelf") fails Refusal { problem: :damaged, .. }
-  expect save("shelf", hatchling(9s)) fails Unreadable {}
+  expect save("shelf", [hatchling(9s)]) fails Unreadable {}
   expect Fs.files["shelf"] == "shopping list"
 }
 
 test "a file that's cut short isn't taken for a shelf with fewer chicks" {
-  for time in [30s, 20s] { save("shelf", hatchling(time)) }
+  for time in [30s, 20s] { save("shelf", [hatchling(time)]) }
   whole = io.read("shelf")
   for size in 0..whole.size { expect decode(whole[..size]) fails Unreadable {} }
 }
@@ -98,39 +98,39 @@ test "a file is refused if a goose has a hole that's in no pore, or another kind
 }
 
 test "a shelf that can't be opened isn't taken for an empty one" {
-  save("shelf", hatchling(30s))
+  save("shelf", [hatchling(30s)])
   Fs.denied = ["shelf"]
   expect open("shelf") fails Refusal { problem: :cannot_read(:denied), .. }
 }
 
 test "whichever call fails, a save loses no chick, and it succeeds only if the new one is safe" {
-  save("shelf", hatchling(30s))
+  save("shelf", [hatchling(30s)])
   Fs.failing_calls = [each(0..40)]
   var is_saved = true
-  save("shelf", hatchling(20s)) catch _ { is_saved = false }
+  save("shelf", [hatchling(20s)]) catch _ { is_saved = false }
   Fs.failing_calls = []
-  if not is_saved { save("shelf", hatchling(20s)) }
+  if not is_saved { save("shelf", [hatchling(20s)]) }
   Disk.restart(each(0..3))
   expect saved_times() == [30s, 20s]
 }
 
 test "games that save at the same time all keep their chicks" {
   run_as_written()
-  _ = tasks.map([10s, 20s, 30s], time => save("shelf", hatchling(time)))
+  _ = tasks.map([10s, 20s, 30s], time => save("shelf", [hatchling(time)]))
   expect saved_times().sorted() == [10s, 20s, 30s]
 }
 
 test "a power cut during a save loses no earlier chick" {
-  save("shelf", hatchling(30s))
+  save("shelf", [hatchling(30s)])
   Disk.power_loss_after = each(0..10)
-  save("shelf", hatchling(20s)) catch _ {}
+  save("shelf", [hatchling(20s)]) catch _ {}
   Disk.restart(each(0..10))
   expect saved_times() == [30s] or saved_times() == [30s, 20s]
 }
 
 test "games that start while another saves on a new shelf all start, and its chick is kept" {
   simulate(only: [], () => {
-    _ = tasks.all(() => open("shelf"), () => save("shelf", hatchling(9s)), () => open("shelf"))
+    _ = tasks.all(() => open("shelf"), () => save("shelf", [hatchling(9s)]), () => open("shelf"))
   })
 
   expect saved_times() == [9s]
@@ -138,7 +138,7 @@ test "games that start while another saves on a new shelf all start, and its chi
 
 test "whichever call fails, opening loses no chick, and succeeds only with what the file holds" {
   times: List<Duration> = each([], [30s])
-  for time in times { save("shelf", hatchling(time)) }
+  for time in times { save("shelf", [hatchling(time)]) }
   Fs.failing_calls = [each(0..40)]
   opened: Shelf? = open("shelf") catch _ { none }
   Fs.failing_calls = []

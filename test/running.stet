@@ -38,6 +38,12 @@ pub fn Running.wait_for(edit self, text: Str) {
   }
 }
 
+// Waits for the program to draw something, and returns the text on the screen.
+pub fn Running.next_screen(edit self) -> Text {
+  _ = @screen.push(@next(:input) else panic("it has ended"))
+  @screen.frame(0).text()
+}
+
 pub fn Running.press(self, keys: Str) {
   terminal = Exec.stream(@child, :input) else panic("it has no terminal")
   terminal.add(keys.bytes)

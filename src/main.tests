@@ -700,3 +700,121 @@ test "whatever shelf the file has become, a save adds just the chicks that it la
     expect shelf.load("shelf").hatchlings == expected
   }
 }
+
+const quit_warning = "Press q again to quit without saving."
+
+// Presses the keys, waits longer than a save does for its turn, and returns what's then shown.
+fn press(keys: Str) -> Text {
+  Stdin.after(0s, keys)
+  _ = tasks.sleep(3s)
+  last_screen()
+}
+
+// Runs main, and does `mishap` during the first egg and `next` once its chick is out.
+fn run_with_unsaved_chick<E>(mishap: concurrent fn() fails E, next: concurrent fn() fails E) -> u8 {
+  time = type_a_hatching()
+  run_after(() => {
+    mishap()
+    _ = tasks.sleep(time + 3s)
+    expect last_screen().contains("Not saved yet")
+    next()
+  })
+}
+
+fn cut_shelf_short() { io.save("shelf", three_chicks[..100]) }
+
+test "q warns of an unsaved chick, and a second q quits and leaves a damaged file alone" {
+  run_as_written()
+  _ = put_old_shelf()
+  exit_code = run_with_unsaved_chick(cut_shelf_short, () => {
+    screen = press("q")
+    expect screen.contains("its file is damaged") and screen.contains(quit_warning)
+    _ = press("q")
+  })
+
+  expect exit_code == 1 and Fs.files["shelf"] == three_chicks[..100]
+}
+
+test "the second q saves every chick, if the damaged file has been moved aside" {
+  run_as_written()
+  _ = put_old_shelf()
+  exit_code = run_with_unsaved_chick(cut_shelf_short, () => {
+    expect press("q").contains(quit_warning)
+    io.rename("shelf", "aside")
+    _ = press("q")
+  })
+
+  expect exit_code == 0 and look_at_shelf().contains("chick 4 of 4")
+}
+
+test "Ctrl-C, a signal and q in too small a terminal end the game without asking" {
+  set_time_limit(120s)
+  run_as_written()
+  match each(0..3) {
+    0 => Stdin.after(1m, "\x03")
+    1 => Signals.after(1m, :term)
+    else => {
+      Terminal.after(50s, 40, 10)
+      Signals.after(50s, :winch)
+      Stdin.after(1m, "q")
+    }
+  }
+
+  exit_code = run_with_unsaved_chick(() => Fs.free_bytes = 0, () => {})
+  expect exit_code == 1 and not Stdout.out.contains("again")
+}
+
+// Keeps the shelf's turn for this long, as another copy does if it's slow to save.
+fn save_slowly(time: Duration) {
+  io.update("shelf", contents => {
+    _ = tasks.sleep(time)
+    copy contents else panic("there's a shelf")
+  })
+}
+
+test "q pauses an egg to warn of an unsaved chick, and one q saves it once the trouble has passed" {
+  set_time_limit(120s)
+  run_as_written()
+  Env.vars["HOME"] = "/home/ann"
+  is_busy = each(false, true)
+  time = type_a_hatching()
+  Stdin.after(1m, "r")
+  Stdin.after(61005ms, "k")
+  Stdin.after(62005ms, "q")
+  exit_code = run_after(() => {
+    if not is_busy { Fs.free_bytes = 0 }
+    _ = tasks.all(
+      () => if is_busy { save_slowly(2m) },
+      () => {
+        _ = tasks.sleep(70s)
+        expect last_screen().contains("chick 1 of 1") and last_screen().contains(quit_warning)
+
+        // The clock shows only the second before the q, however long the save took to fail.
+        Stdin.after(0s, "s")
+        _ = tasks.sleep(20ms)
+        expect last_screen().contains("Time 0:01.00") and last_screen().lines()[5].contains("><")
+        expect press("q").contains(quit_warning) and press("s").contains("OUT OF THE EGG")
+      },
+    )
+
+    Fs.free_bytes = 1_000_000
+    _ = press("q")
+  })
+
+  expect exit_code == 0 and saved_times() == [time] and not io.exists("/home")
+}
+
+test "a q that's pressed before the warning appears doesn't answer it" {
+  set_time_limit(120s)
+  run_as_written()
+  time = type_a_hatching()
+  Stdin.after(1m, "q")
+  Stdin.after(1m + each(0s, 1ms, 300ms, 1900ms), "qq")
+  exit_code = run_after(() => {
+    save_slowly(2m)
+    expect last_screen().contains("it's busy") and last_screen().contains(quit_warning)
+    _ = press("q")
+  })
+
+  expect exit_code == 0 and saved_times() == [time]
+}

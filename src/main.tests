@@ -818,3 +818,26 @@ test "a q that's pressed before the warning appears doesn't answer it" {
 
   expect exit_code == 0 and saved_times() == [time]
 }
+
+test "whatever keys are pressed, an unsaved chick is lost only by a q just after the warning" {
+  set_time_limit(120s)
+  run_as_written()
+  cut_shelf_short()
+  var hatched = App.new(hen(1), shelf.Shelf.new())
+  hatch_in(edit hatched)
+  hatched.start_egg(hen(2))
+
+  // Space does nothing on the shelf, and r does nothing in the egg.
+  choices = ["q", "s", "r", " "]
+  first = each(choices)
+  for picks in 0..4 * 4 * 4 {
+    keys = [first, choices[picks / 16], choices[picks / 4 % 4], choices[picks % 4]]
+    (Stdout.out, Stdin.scheduled) = ([], [])
+    for at, key in keys[..] + ["\x03"] { Stdin.after(20ms * (at + 1), key) }
+
+    var app = copy hatched
+    has_quit = run_on_screen("shelf", edit app) is :quit
+    expect has_quit == keys.join("").contains("qq")
+    expect last_screen().contains(quit_warning) == (has_quit or keys[3] == "q")
+  }
+}

@@ -19,6 +19,7 @@ These hold for every kind of egg.
 12. A push that's held back costs my chick nothing, and leaves the shell as it was.
 13. On the green, a push is never held back. It has its whole force, and costs its strength and breath.
 14. After a save that succeeds, the file has every chick that it had just before and every chick that the game shows, each once.
+15. In a terminal that's large enough, q never loses a chick unless the game has just warned me that it would.
 
 ## Other rules
 - A chick can't die. With no breath left it dozes, which costs time.
@@ -49,10 +50,12 @@ These hold for every kind of egg.
 - The kind last started, which n uses, may have come from `--kind`, from 1, 2 or 3, or from a retry.
 - A chick that was saved before there were kinds is a hen. A build from before then refuses a shelf that this one has saved a chick to, as damaged, and leaves it as it was.
 - The beak hides a pore that it's on, and the line beside the pulse then names it. On the shelf, a pore that was opened is drawn as a hole.
-- Quitting, or starting another egg, abandons an unfinished one without asking.
+- Quitting, or starting another egg, abandons an unfinished one without asking about it. A q that warns of an unsaved chick only pauses the egg.
 - In a save, the file's chicks keep their places, and those that it lacks follow in the order shown. A damaged file is left alone.
 - Nothing is written unless a chick is unsaved. So a file that's removed after the run's last chick was saved stays gone.
-- A failed save is shown, and tried again at the next hatching and on quitting. If it still fails, the program exits with 1.
+- A failed save is shown, and tried again at the next hatching, at each q and however else the game ends. If the game ends with a chick unsaved, it exits with 1, or by the signal that ended it.
+- The warning that q would lose a chick lasts until the next key. Any key but q takes it down and does its usual job, and a later q asks afresh.
+- A q that's pressed while the first q's save is still being tried is ignored, since the warning hasn't appeared yet.
 - A shelf is refused before the game takes over the terminal. The game exits with 1, and leaves what's at the path as it was. Standard error has the path, what's wrong, and the advice to use `--shelf FILE`, or for a damaged file also to move it aside.
 - A link that leads out of the data folder is refused, even when `--shelf` names it.
 - If there's no shelf yet, starting makes an empty one, even if no chick then hatches. It waits up to 2 seconds for another copy that's writing there.

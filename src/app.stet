@@ -6,6 +6,10 @@ import ./shelf { Hatchling, Shelf, adds_only, keeps, keeps_other_records }
 import ./shell { has_not_healed }
 import ./ticker { Ticker }
 
+// The warning that q would lose a chick. It's only `due` for a moment after the save has failed,
+// while the keys that were typed meanwhile are read, so that none of those can answer it.
+pub type QuitWarning = off | due(since: MonotonicTime) | shown
+
 pub type App {
   pub readonly game: Game,
   pub readonly ticker: Ticker = Ticker.new(),
@@ -19,10 +23,13 @@ pub type App {
   // Whether a chick has hatched since the shelf was last saved, and why the last save failed.
   pub readonly has_unsaved: Bool = false,
   pub save_problem: Text? = none,
+  pub readonly quit_warning: QuitWarning = :off,
 }
   // Keys can't reach an egg whose chick is out, and a shell is selected if there are any.
   claim @shows_shelf or @game.stage != :hatched
   claim @selected == 0 or @selected < @shelf.hatchlings.size
+  // The warning is on the shelf's screen, and is only about a chick that's unsaved.
+  claim @quit_warning == :off or (@shows_shelf and @has_unsaved)
   claim every method { keeps(old @shelf, @shelf) }
   claim every method except [act] { @shelf.hatchlings == old @shelf.hatchlings }
   claim every method except [act, mark_saved] { @has_unsaved == old @has_unsaved }
@@ -39,7 +46,7 @@ pub fn App.start_egg(edit self, egg: Egg) {
   claim @game.egg == egg and @game.stage == :waiting and @game.time == 0s
 
   (@game, @ticker) = (Game.new(egg), Ticker.new())
-  @shows_shelf = false
+  (@shows_shelf, @quit_warning) = (false, :off)
 }
 
 pub fn App.act(edit self, action: Action, now: Moment) {
@@ -73,7 +80,22 @@ pub fn App.act(edit self, action: Action, now: Moment) {
   }
 }
 
-pub fn App.mark_saved(edit self) { (@has_unsaved, @save_problem) = (false, none) }
+pub fn App.mark_saved(edit self) {
+  (@has_unsaved, @save_problem, @quit_warning) = (false, none, :off)
+}
+
+pub fn App.warn_of_quitting(edit self, now: MonotonicTime) {
+  proved require @has_unsaved
+
+  if not @shows_shelf { @open_shelf() }
+  @quit_warning = :due(now)
+}
+
+pub fn App.show_warning(edit self) {
+  if @quit_warning is :due(_) { @quit_warning = :shown }
+}
+
+pub fn App.withdraw_warning(edit self) { @quit_warning = :off }
 
 // The score, and the part of a tick that's still to be added to it.
 spec fn App.time_played(self) -> Duration { @game.time + @ticker.into_tick }
@@ -107,7 +129,9 @@ pub fn App.open_shelf(edit self) {
 }
 
 // There's no egg to go back to once the chick is out.
-pub fn App.close_shelf(edit self) { @shows_shelf = @game.stage is :hatched }
+pub fn App.close_shelf(edit self) {
+  (@shows_shelf, @quit_warning) = (@game.stage is :hatched, :off)
+}
 
 // Does nothing if there's no shell at that position.
 pub fn App.select(edit self, position: Int) {

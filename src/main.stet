@@ -31,6 +31,9 @@ const time_to_stop = 5s
 // A chick waits to be saved until a save of the whole shelf has succeeded.
 claim never uses App.mark_saved except [save_new_shells]
 
+// No other key or screen can quit without the warning.
+claim never uses ui.quit except [view.quit_or_warn]
+
 // The game starts only once it has read a shelf's file at the path where it will save.
 claim before run_on_screen(path, _) { shelf.open(path) returned _ }
 
@@ -69,10 +72,15 @@ fn save_new_shells(path: Path, edit app: App) {
   }
 }
 
-// Play goes on after a failure. The save is tried again at the next hatching, and at the end.
+fn try_to_save(path: Path, edit app: App) {
+  save_new_shells(path, edit app) catch e { app.save_problem = "{e}" }
+}
+
+// Play goes on after a failure. The save is tried again at the next hatching, and on quitting.
 fn autosave(path: Path, edit app: App) {
   if app.has_unsaved and ui.after("save {app.shelf.hatchlings.size}", 1ms) {
-    save_new_shells(path, edit app) catch e { app.save_problem = "{e}" }
+    // A q that came first has just tried.
+    if app.quit_warning is :off { try_to_save(path, edit app) }
   }
 }
 
@@ -84,7 +92,7 @@ fn run_on_screen(path: Path, edit app: App) -> ui.Ending {
   options = ui.Options { uses_mouse: false }
   (ending, received) = terminal.full_screen(time_to_stop, screen => with ScreenIo = screen.io() {
     ui.run(edit app, options, (edit draft, edit provider) => with ui.View = edit provider {
-      view.show(edit draft)
+      view.show(edit draft, (edit current) => try_to_save(path, edit current))
       autosave(path, edit draft)
     })
   })

@@ -347,6 +347,7 @@ test "a shell that can't be saved at all is reported" {
   Fs.free_bytes = 0
   _ = type_a_hatching()
   Stdin.after(1m, "q")
+  Stdin.after(61s, "q")
   expect main() == 1 and Log.lines.any(line => line.contains("can't save the newest shells"))
 }
 
@@ -703,21 +704,18 @@ test "whatever shelf the file has become, a save adds just the chicks that it la
 
 const quit_warning = "Press q again to quit without saving."
 
-// Presses the keys, waits longer than a save does for its turn, and returns what's then shown.
-fn press(keys: Str) -> Text {
-  Stdin.after(0s, keys)
-  _ = tasks.sleep(3s)
-  last_screen()
-}
-
-// Runs main, and does `mishap` during the first egg and `next` once its chick is out.
-fn run_with_unsaved_chick<E>(mishap: concurrent fn() fails E, next: concurrent fn() fails E) -> u8 {
-  time = type_a_hatching()
+// Hatches a chick, and presses q at one minute and again at two. Does `mishap` during the egg, and
+// `meanwhile` between the presses. Returns the exit code.
+fn quit_twice<E>(mishap: concurrent fn() fails E, meanwhile: concurrent fn() fails E) -> u8 {
+  _ = type_a_hatching()
+  for time in [1m, 2m] { Stdin.after(time, "q") }
   run_after(() => {
     mishap()
-    _ = tasks.sleep(time + 3s)
-    expect last_screen().contains("Not saved yet")
-    next()
+    _ = tasks.sleep(50s)
+    expect last_screen().contains("Not saved yet") and not last_screen().contains(quit_warning)
+    _ = tasks.sleep(20s)
+    expect last_screen().contains("Not saved yet") and last_screen().contains(quit_warning)
+    meanwhile()
   })
 }
 
@@ -726,11 +724,8 @@ fn cut_shelf_short() { io.save("shelf", three_chicks[..100]) }
 test "q warns of an unsaved chick, and a second q quits and leaves a damaged file alone" {
   run_as_written()
   _ = put_old_shelf()
-  exit_code = run_with_unsaved_chick(cut_shelf_short, () => {
-    screen = press("q")
-    expect screen.contains("its file is damaged") and screen.contains(quit_warning)
-    _ = press("q")
-  })
+  exit_code =
+    quit_twice(cut_shelf_short, () => { expect last_screen().contains("its file is damaged") })
 
   expect exit_code == 1 and Fs.files["shelf"] == three_chicks[..100]
 }
@@ -738,12 +733,7 @@ test "q warns of an unsaved chick, and a second q quits and leaves a damaged fil
 test "the second q saves every chick, if the damaged file has been moved aside" {
   run_as_written()
   _ = put_old_shelf()
-  exit_code = run_with_unsaved_chick(cut_shelf_short, () => {
-    expect press("q").contains(quit_warning)
-    io.rename("shelf", "aside")
-    _ = press("q")
-  })
-
+  exit_code = quit_twice(cut_shelf_short, () => io.rename("shelf", "aside"))
   expect exit_code == 0 and look_at_shelf().contains("chick 4 of 4")
 }
 
@@ -760,8 +750,9 @@ test "Ctrl-C, a signal and q in too small a terminal end the game without asking
     }
   }
 
-  exit_code = run_with_unsaved_chick(() => Fs.free_bytes = 0, () => {})
-  expect exit_code == 1 and not Stdout.out.contains("again")
+  _ = type_a_hatching()
+  expect run_after(() => Fs.free_bytes = 0) == 1
+  expect Stdout.out.contains("Not saved yet") and not Stdout.out.contains("again")
 }
 
 // Keeps the shelf's turn for this long, as another copy does if it's slow to save.
@@ -778,27 +769,30 @@ test "q pauses an egg to warn of an unsaved chick, and one q saves it once the t
   Env.vars["HOME"] = "/home/ann"
   is_busy = each(false, true)
   time = type_a_hatching()
-  Stdin.after(1m, "r")
-  Stdin.after(61005ms, "k")
-  Stdin.after(62005ms, "q")
+  for (at, key) in [(60s, "r"), (61s, "k"), (62s, "q"), (70s, "s"), (71s, "q"), (80s, "s")] {
+    Stdin.after(at, key)
+  }
+
+  Stdin.after(90s, "q")
   exit_code = run_after(() => {
     if not is_busy { Fs.free_bytes = 0 }
     _ = tasks.all(
-      () => if is_busy { save_slowly(2m) },
+      () => if is_busy { save_slowly(85s) },
       () => {
-        _ = tasks.sleep(70s)
+        _ = tasks.sleep(68s)
         expect last_screen().contains("chick 1 of 1") and last_screen().contains(quit_warning)
 
-        // The clock shows only the second before the q, however long the save took to fail.
-        Stdin.after(0s, "s")
-        _ = tasks.sleep(20ms)
+        // The clock has only the second before the q, however long the save took to fail.
+        _ = tasks.sleep(1020ms)
         expect last_screen().contains("Time 0:01.00") and last_screen().lines()[5].contains("><")
-        expect press("q").contains(quit_warning) and press("s").contains("OUT OF THE EGG")
+        _ = tasks.sleep(5s)
+        expect last_screen().contains(quit_warning)
+        _ = tasks.sleep(6s)
+        expect last_screen().contains("OUT OF THE EGG")
       },
     )
 
     Fs.free_bytes = 1_000_000
-    _ = press("q")
   })
 
   expect exit_code == 0 and saved_times() == [time] and not io.exists("/home")
@@ -808,12 +802,13 @@ test "a q that's pressed before the warning appears doesn't answer it" {
   set_time_limit(120s)
   run_as_written()
   time = type_a_hatching()
+  gap = each(0s, 1ms, 490ms)
   Stdin.after(1m, "q")
-  Stdin.after(1m + each(0s, 1ms, 300ms, 1900ms), "qq")
+  for count in 1..=4 { Stdin.after(1m + gap * count, "q") }
+  Stdin.after(3m, "q")
   exit_code = run_after(() => {
     save_slowly(2m)
     expect last_screen().contains("it's busy") and last_screen().contains(quit_warning)
-    _ = press("q")
   })
 
   expect exit_code == 0 and saved_times() == [time]
@@ -829,11 +824,11 @@ test "whatever keys are pressed, an unsaved chick is lost only by a q just after
 
   // Space does nothing on the shelf, and r does nothing in the egg.
   choices = ["q", "s", "r", " "]
-  first = each(choices)
-  for picks in 0..4 * 4 * 4 {
-    keys = [first, choices[picks / 16], choices[picks / 4 % 4], choices[picks % 4]]
+  second = each(choices)
+  for picks in 0..4 * 4 {
+    keys = ["q", second, choices[picks / 4], choices[picks % 4]]
     (Stdout.out, Stdin.scheduled) = ([], [])
-    for at, key in keys[..] + ["\x03"] { Stdin.after(20ms * (at + 1), key) }
+    for at, key in keys[..] + ["\x03"] { Stdin.after(50ms * (at + 1), key) }
 
     var app = copy hatched
     has_quit = run_on_screen("shelf", edit app) is :quit

@@ -45,6 +45,11 @@ pub fn draw(edit frame: Frame, app: App) {
     frame.put(4, 1, "Not saved yet: {problem}".pad_end(frame.columns), ink(paint.alarm))
   }
 
+  if app.quit_warning is :shown {
+    line = "Press q again to quit without saving."
+    frame.put(4, 2, line.pad_end(frame.columns), ink(paint.alarm, bold: true))
+  }
+
   keys += [("n", "new egg"), ("1", "hen"), ("2", "duck"), ("3", "goose")]
   if app.game.stage is not :hatched { keys.push(("s", "back")) }
   keys.push(("q", "quit"))

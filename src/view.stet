@@ -14,6 +14,9 @@ const screen_rows = 24
 
 const lift_step_time = 70ms
 
+// This is long enough to read the keys that are waiting, and too short to notice.
+const warning_delay = 30ms
+
 const action_keys: [(Key, Action)] = [
   (:left, :left),
   (:char('h'), :left),
@@ -32,10 +35,17 @@ const kind_keys: [(Key, Kind)] = [(:char('1'), :hen), (:char('2'), :duck), (:cha
 
 // This runs again after every key or timer, so change the state only inside a handler, such as
 // `if ui.is_pressed(…)` or `if ui.every(…)`.
-pub fn show(edit app: App) {
-  if ui.is_pressed(:char('q')) { ui.quit() }
+pub fn show(edit app: App, try_to_save: fn(edit App)) {
+  ui.intercept_keys(event => {
+    if event != :key(:char('q'), :plain) { app.withdraw_warning() }
+    false
+  })
+
   ui.with_size((columns, rows) => {
     fits = columns >= screen_columns and rows >= screen_rows
+
+    // This comes before the clock is read, so that the time that a save takes to fail isn't played.
+    if ui.is_pressed(:char('q')) { quit_or_warn(edit app, fits, try_to_save) }
     keep_time(edit app, fits and not app.shows_shelf)
     if not fits {
       ui.text(
@@ -47,6 +57,20 @@ pub fn show(edit app: App) {
       show_egg(edit app)
     }
   })
+}
+
+// After the warning, or with no room for one, the last try at saving is left to main.
+fn quit_or_warn(edit app: App, fits: Bool, try_to_save: fn(edit App)) {
+  claim if ui.quit called {
+    not app.has_unsaved or not fits or old app.quit_warning == :shown
+  }
+
+  if not fits or app.quit_warning is :shown {
+    ui.quit()
+  } else if app.quit_warning is :off {
+    try_to_save(edit app)
+    if app.has_unsaved { app.warn_of_quitting(Clock.monotonic()) } else { ui.quit() }
+  }
 }
 
 // This needs no handler, since a second reading at the same time changes nothing. The timer only
@@ -90,6 +114,11 @@ fn show_shelf(edit app: App) {
   }
 
   if app.lift < portrait.max_lift and ui.every("lift", lift_step_time) { app.raise_cap() }
+
+  // A timer alone won't do, since it would count from before the save, which may have been slow.
+  if app.quit_warning is :due(since) and ui.every("warn", 10ms) {
+    if Clock.monotonic() - since >= warning_delay { app.show_warning() }
+  }
 }
 
 // A random egg's number is short enough to pass on to a friend.

@@ -12,7 +12,11 @@ type Player {
 // Types the keys, and returns the text on the screen.
 fn Player.press(edit self, keys: Str) -> Text {
   @session.send_keys(keys)
-  @session.render((edit provider) => with ui.View = edit provider { show(edit @app) }).text()
+  @session
+    .render((edit provider) => with ui.View = edit provider {
+      show(edit @app, (edit _current) => {})
+    })
+    .text()
 }
 
 fn Player.wait(edit self, ticks: Int) -> Text {

@@ -836,3 +836,49 @@ test "whatever keys are pressed, an unsaved chick is lost only by a q just after
     expect last_screen().contains(quit_warning) == (has_quit or keys[3] == "q")
   }
 }
+
+const read_only_warning = "New chicks can't be saved: the shelf is read-only."
+
+// Puts the three hens in kept/shelf, and has the game use it.
+fn use_kept_shelf(file_mode: Int, folder_mode: Int) {
+  Fs.files["kept/shelf"] = copy three_chicks
+  file_details.chmod("kept/shelf", file_mode)
+  file_details.chmod("kept", folder_mode)
+  Env.arguments = ["--seed", "1", "--shelf", "kept/shelf"]
+}
+
+test "a read-only shelf is warned of on the shelf, and in each egg until the first move" {
+  run_as_written()
+  (file_mode, folder_mode) = each((0o444, 0o755), (0o644, 0o555))
+  use_kept_shelf(file_mode, folder_mode)
+  (keys, has_warning) = each(("s", true), ("", true), ("sk", false), ("sksn", true), ("sks", true))
+  expect look_at_shelf(keys).contains(read_only_warning) == has_warning
+}
+
+test "the warning of a read-only shelf hides nothing in the egg" {
+  run_as_written()
+  use_kept_shelf(0o644, 0o755)
+  plain = look_at_shelf("s")
+  file_details.chmod("kept/shelf", 0o444)
+  warned = look_at_shelf("s")
+  expect warned.contains(read_only_warning)
+  expect warned.replace(read_only_warning, "").lines().map(line => line.trim_end()) == plain.lines()
+}
+
+test "the warning of a read-only shelf goes when a save succeeds" {
+  set_time_limit(120s)
+  run_as_written()
+  use_kept_shelf(0o444, 0o755)
+  time = type_a_hatching(6s)
+  Stdin.after(1m, "r")
+  Stdin.after(2m, "q")
+  exit_code = run_after(() => {
+    expect last_screen().contains(read_only_warning)
+    file_details.chmod("kept/shelf", 0o644)
+    _ = tasks.sleep(50s)
+    expect last_screen().contains("chick 4 of 4") and not last_screen().contains("saved")
+  })
+
+  expect exit_code == 0 and saved_times("kept/shelf")[3] == time
+  expect last_screen().contains("Time 0:00.00") and not last_screen().contains("saved")
+}

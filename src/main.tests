@@ -882,3 +882,32 @@ test "the warning of a read-only shelf goes when a save succeeds" {
   expect exit_code == 0 and saved_times("kept/shelf")[3] == time
   expect last_screen().contains("Time 0:00.00") and not last_screen().contains("saved")
 }
+
+test "whatever its modes, a shelf is called read-only just if a save is denied, and is left alone" {
+  run_as_written()
+  use_kept_shelf(each(0o644, 0o600, 0o444, 0o466), each(0o755, 0o555))
+  Fs.ignores_modes = each(false, true)
+
+  // A link's own folder has no bearing on a save.
+  path = each("kept/shelf", "open/link", "locked/link")
+  for folder in ["open", "locked"] {
+    io.make_folders("./{folder}")
+    file_details.make_symlink("../kept/shelf", "./{folder}/link")
+  }
+
+  file_details.chmod("locked", 0o555)
+  Env.arguments = ["--shelf", path]
+  (files, file, folder) = (copy Fs.files, io.stat("kept/shelf"), io.stat("kept"))
+  is_warned = look_at_shelf().contains(read_only_warning)
+  expect Fs.files == files and io.stat("kept/shelf") == file
+  if is_warned { expect io.stat("kept") == folder }
+
+  var is_denied = false
+  shelf.save(system.any_path(path), [
+    players.hatchling(9s),
+  ]) catch io.Error { reason: :denied, .. } {
+    is_denied = true
+  }
+
+  expect is_warned == is_denied
+}

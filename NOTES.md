@@ -57,6 +57,7 @@ These hold for every kind of egg.
 - The warning that q would lose a chick lasts until the next key. Any key but q takes it down and does its usual job, and a later q asks afresh.
 - A q that's pressed while the first q's save is still being tried is ignored, since the warning hasn't appeared yet.
 - A shelf is refused before the game takes over the terminal. The game exits with 1, and leaves what's at the path as it was. Standard error has the path, what's wrong, and the advice to use `--shelf FILE`, or for a damaged file also to move it aside.
+- A shelf is read-only if, at the start, a save is denied or its disk is read-only. A full disk, or another copy that's saving, doesn't count. The warning is in each egg until its first move, and on the shelf unless "Not saved yet" is there. It goes when a save succeeds.
 - A link that leads out of the data folder is refused, even when `--shelf` names it.
 - If there's no shelf yet, starting makes an empty one, even if no chick then hatches. It waits up to 2 seconds for another copy that's writing there.
 - A file of no bytes is a damaged shelf, and not an empty one.

@@ -23,6 +23,8 @@ pub type App {
   // Whether a chick has hatched since the shelf was last saved, and why the last save failed.
   pub readonly has_unsaved: Bool = false,
   pub save_problem: Text? = none,
+  // The shelf was read-only at the start, and no save has succeeded since.
+  pub readonly is_read_only: Bool,
   pub readonly quit_warning: QuitWarning = :off,
 }
   // Keys can't reach an egg whose chick is out, and a shell is selected if there are any.
@@ -33,13 +35,14 @@ pub type App {
   claim every method { keeps(old @shelf, @shelf) }
   claim every method except [act] { @shelf.hatchlings == old @shelf.hatchlings }
   claim every method except [act, mark_saved] { @has_unsaved == old @has_unsaved }
+  claim every method except [mark_saved] { @is_read_only == old @is_read_only }
   // Only a move or the clock changes a game, so pausing, browsing and saving can't heal its shell.
   claim every method except [start_egg, act, keep_time] { identical(@game, old @game) }
 
-pub fn App.new(egg: Egg, take shelf: Shelf) -> App {
+pub fn App.new(egg: Egg, take shelf: Shelf, is_read_only: Bool = false) -> App {
   claim result.game.egg == egg and result.shelf.hatchlings == (old shelf).hatchlings
 
-  App { game: Game.new(egg), shelf: Frozen.of(shelf) }
+  App { game: Game.new(egg), shelf: Frozen.of(shelf), is_read_only }
 }
 
 pub fn App.start_egg(edit self, egg: Egg) {
@@ -81,7 +84,7 @@ pub fn App.act(edit self, action: Action, now: Moment) {
 }
 
 pub fn App.mark_saved(edit self) {
-  (@has_unsaved, @save_problem, @quit_warning) = (false, none, :off)
+  (@has_unsaved, @save_problem, @is_read_only, @quit_warning) = (false, none, false, :off)
 }
 
 pub fn App.warn_of_quitting(edit self, now: MonotonicTime) {

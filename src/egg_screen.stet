@@ -8,6 +8,7 @@ import ./laying
 import ./paint { Rgb, cream, ink, muted }
 import ./portrait
 import ./shelf { Shelf }
+import ./shelf_screen { read_only_warning }
 import ./shell_map
 
 const map_top = 2
@@ -42,7 +43,7 @@ table breath_advice(kind: Kind) -> Str {
   :goose        => "Crack an @ pore, and peck it open."
 }
 
-pub fn draw(edit frame: Frame, game: Game, shelf: Shelf) {
+pub fn draw(edit frame: Frame, game: Game, shelf: Shelf, is_read_only: Bool = false) {
   frame.put(4, 0, "OUT OF THE EGG", ink(paint.yolk, bold: true))
   frame.put(gauges_left, 0, game.egg.title(), ink(cream))
   frame.put(64, 0, "Time {paint.stopwatch(game.time)}", ink(cream, bold: true))
@@ -51,6 +52,10 @@ pub fn draw(edit frame: Frame, game: Game, shelf: Shelf) {
   draw_gauges(edit frame, game)
   draw_bests(edit frame, game.egg, shelf)
   draw_legend(edit frame, game.egg.kind)
+
+  if is_read_only and game.stage is :waiting {
+    frame.put(gauges_left, 19, read_only_warning, ink(paint.alarm))
+  }
 
   (line, color) = advice(game)
   frame.put(min(gauges_left, frame.columns - 1 - line.size), 20, line, ink(color))

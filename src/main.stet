@@ -37,7 +37,13 @@ claim never uses ui.quit except [view.quit_or_warn]
 // The game starts only once it has read a shelf's file at the path where it will save.
 claim before run_on_screen(path, _) { shelf.open(path) returned _ }
 
-claim never uses files except [files.read, io.make_folders, shelf.make_if_missing, shelf.save]
+claim never uses files except [
+  files.read,
+  io.make_folders,
+  shelf.make_if_missing,
+  shelf.is_read_only,
+  shelf.save,
+]
 
 fn shelf_path(options: Options) -> Path {
   if options.shelf is some(file) { return file.path() }
@@ -120,7 +126,7 @@ fn main() -> u8 {
   earlier = shelf.open(path) catch e { return io.report(1, "out-of-the-egg: {e}") }
 
   first_egg = Egg { kind: options.kind, seed: options.seed else view.random_seed() }
-  var app = App.new(first_egg, earlier)
+  var app = App.new(first_egg, earlier, shelf.is_read_only(path))
   exit_code = exit_code_for(run_on_screen(path, edit app)) catch e {
     io.report(1, "out-of-the-egg: can't use the terminal: {e}")
   }

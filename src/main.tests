@@ -245,11 +245,15 @@ test "each run has a different egg unless one is chosen" {
 test "a save that fails is shown, and tried again at the end" {
   run_as_written()
   shelf.make_if_missing("shelf")
-  Fs.failing_changes = [0]
   time = type_a_hatching()
   Stdin.after(1m, "q")
-  expect main() == 0 and saved_times() == [time]
-  expect last_screen().contains("Not saved yet") and last_screen().contains("Hen egg 1, silver")
+  exit_code = run_after(() => {
+    Fs.failing_changes = [0]
+    _ = tasks.sleep(50s)
+    expect last_screen().contains("Not saved yet") and last_screen().contains("Hen egg 1, silver")
+  })
+
+  expect exit_code == 0 and saved_times() == [time]
 }
 
 // Hatches one chick in the first minute, and a slower one from the same egg in the second.

@@ -245,6 +245,24 @@ pub fn make_if_missing(path: Path) {
   })
 }
 
+data CalledOff {}
+
+// Begins a save and calls it off, which leaves the file as it was. A full disk or another copy's
+// save may soon pass, so neither counts.
+pub fn is_read_only(path: Path) -> Bool {
+  claim never uses files except [io.save_with]
+
+  io.save_with(path, _ => {
+    claim fails
+
+    fail CalledOff {}
+  }) catch e {
+    return e is io.Error(error) and error.reason is :denied | :read_only
+  }
+
+  false
+}
+
 // Adds whichever of these chicks the file lacks. Since the game read it, another copy may have
 // added to it, or it may have been removed or replaced.
 pub fn save(path: Path, shown: [Hatchling]) {

@@ -153,3 +153,32 @@ test "a power cut while a new shelf is made doesn't leave a damaged one" {
   Disk.restart(each(0..10))
   expect open("shelf").hatchlings.is_empty()
 }
+
+test "a shelf on a read-only disk is read-only, but not one on a disk that's full or failing" {
+  save("shelf", [hatchling(30s)])
+  reason = each(system.FsError.all)
+  Disk.draft.answer_next(:failed(reason))
+  expect is_read_only("shelf") == (reason is :denied | :read_only)
+}
+
+test "looking to see if a shelf is read-only doesn't get in the way of another copy's save" {
+  save("shelf", [hatchling(30s)])
+  simulate(only: [], () => {
+    (first, _, second) = tasks.all(
+      () => is_read_only("shelf"),
+      () => save("shelf", [hatchling(9s)]),
+      () => is_read_only("shelf"),
+    )
+    expect not first and not second
+  })
+
+  expect saved_times() == [30s, 9s] and io.list_names(".") == ["shelf"]
+}
+
+test "a power cut while a shelf is looked at loses no chick" {
+  save("shelf", [hatchling(30s)])
+  Disk.power_loss_after = each(0..4)
+  _ = is_read_only("shelf")
+  Disk.restart(each(0..10))
+  expect saved_times() == [30s]
+}

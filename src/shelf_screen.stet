@@ -15,6 +15,8 @@ const slots_left = 3
 const plank_row = 12
 const map_top = 14
 
+pub const read_only_warning = "New chicks can't be saved: the shelf is read-only."
+
 const wood = paint.rgb(104, 66, 40)
 const snapped_style = ink(cream, paint.alarm)
 
@@ -43,6 +45,8 @@ pub fn draw(edit frame: Frame, app: App) {
 
   if app.save_problem is some(problem) {
     frame.put(4, 1, "Not saved yet: {problem}".pad_end(frame.columns), ink(paint.alarm))
+  } else if app.is_read_only {
+    frame.put(4, 1, read_only_warning.pad_end(frame.columns), ink(paint.alarm))
   }
 
   if app.quit_warning is :shown {

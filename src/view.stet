@@ -84,7 +84,7 @@ fn keep_time(edit app: App, is_playing: Bool) {
 }
 
 fn show_egg(edit app: App) {
-  centered((edit frame) => egg_screen.draw(edit frame, app.game, app.shelf))
+  centered((edit frame) => egg_screen.draw(edit frame, app.game, app.shelf, app.is_read_only))
   for (key, action) in action_keys {
     if ui.is_pressed(key) { app.act(action, Clock.now()) }
   }

@@ -732,6 +732,7 @@ test "q warns of an unsaved chick, and a second q quits and leaves a damaged fil
     quit_twice(cut_shelf_short, () => { expect last_screen().contains("its file is damaged") })
 
   expect exit_code == 1 and Fs.files["shelf"] == three_chicks[..100]
+  expect Log.lines.any(line => line.contains("shelf: its file is damaged"))
 }
 
 test "the second q saves every chick, if the damaged file has been moved aside" {
@@ -914,4 +915,23 @@ test "whatever its modes, a shelf is called read-only just if a save is denied, 
   }
 
   expect is_warned == is_denied
+}
+
+test "the reason for a failed save isn't pushed off the screen by a long path" {
+  run_as_written()
+  path = "/long".repeat(40)
+  Fs.files[path] = copy three_chicks
+  file_details.chmod(system.any_path(path), 0o444)
+  Env.arguments = ["--seed", "1", "--shelf", path]
+  time = type_a_hatching()
+  for at in [1m, 2m] { Stdin.after(at, "q") }
+  exit_code = run_after(() => {
+    for wait in [time, 1m] {
+      _ = tasks.sleep(wait)
+      expect last_screen().contains("Not saved yet") and last_screen().contains("access is denied")
+      expect not last_screen().contains(read_only_warning)
+    }
+  })
+
+  expect exit_code == 1 and Log.lines.any(line => line.contains("{path}: access is denied"))
 }

@@ -935,3 +935,33 @@ test "the reason for a failed save isn't pushed off the screen by a long path" {
 
   expect exit_code == 1 and Log.lines.any(line => line.contains("{path}: access is denied"))
 }
+
+test "whatever stops a save, the screen has its whole reason, and the last message the path too" {
+  set_time_limit(120s)
+  run_as_written()
+  (obstacle, reason) = each(
+    (Obstacle.damaged_file, "its file is damaged, or holds something else"),
+    (:unreadable_file, "access is denied"),
+    (:folder, "it's a folder"),
+    (:pipe, "it's a pipe, a socket or a device that can't be used here"),
+    (:link_into_nothing, "access is denied"),
+    (:locked_folder, "access is denied"),
+    (:full_disk, "the disk is full"),
+  )
+
+  data_home = "/Ann's \"données\"{"/long".repeat(210)}"
+  folder = system.any_path("{data_home}/out-of-the-egg")
+  Env.vars["XDG_DATA_HOME"] = data_home
+  Env.arguments = ["--seed", "1"]
+  Fs.files["{data_home}/out-of-the-egg/shelf"] = copy three_chicks
+  exit_code = quit_twice(
+    () => {
+      io.remove("{folder}/shelf")
+      put_obstacle(obstacle, folder)
+    },
+    () => { expect last_screen().contains(reason) },
+  )
+
+  expect exit_code == 1
+  expect Log.lines.any(line => line.contains("{data_home}/out-of-the-egg/shelf: {reason}"))
+}

@@ -54,6 +54,7 @@ These hold for every kind of egg.
 - In a save, the file's chicks keep their places, and those that it lacks follow in the order shown. A damaged file is left alone.
 - Nothing is written unless a chick is unsaved. So a file that's removed after the run's last chick was saved stays gone.
 - A failed save is shown, and tried again at the next hatching, at each q and however else the game ends. If the game ends with a chick unsaved, it exits with 1, or by the signal that ended it.
+- At 80 by 24 the screen gives the whole reason for a failed save, and no path. If the game ends with a chick unsaved, standard error has the whole path and the reason.
 - The warning that q would lose a chick lasts until the next key. Any key but q takes it down and does its usual job, and a later q asks afresh.
 - A q that's pressed while the first q's save is still being tried is ignored, since the warning hasn't appeared yet.
 - A shelf is refused before the game takes over the terminal. The game exits with 1, and leaves what's at the path as it was. Standard error has the path, what's wrong, and the advice to use `--shelf FILE`, or for a damaged file also to move it aside.

@@ -84,5 +84,6 @@ No move or tick runs forever. That no move, tick or save panics, and that a save
 - That a shelf file from before there were kinds still loads.
 - Whole runs with two chicks, with a save that fails and is tried again, with a file that's removed, and with another copy saving too.
 - That a save of 20,000 chicks takes under a second. That's in slow/save_time.stet, which is run by hand.
+- That the screen has the whole reason for a failed save, and that standard error has the whole path too if a chick is left unsaved.
 - What each refusal says, and that it comes at once and leaves the path as it was. Starting while another copy starts or saves, and on a failing disk or in a power cut.
 - Writing the file, including on a full or failing disk, in a power cut and with several saves at once. A file that's cut short is refused. One with a wrong byte is refused or still has every chick, but there's no checksum, so a time or a cell may have changed.

@@ -2,7 +2,7 @@
 import ./egg { Egg }
 import ./game { Action, Game, tick_time }
 import ./portrait { Lift, max_lift }
-import ./shelf { Hatchling, Shelf, adds_only, keeps, keeps_other_records }
+import ./shelf { Hatchling, SaveProblem, Shelf, adds_only, keeps, keeps_other_records }
 import ./shell { has_not_healed }
 import ./ticker { Ticker }
 
@@ -22,7 +22,7 @@ pub type App {
   pub readonly lift: Lift = 0,
   // Whether a chick has hatched since the shelf was last saved, and why the last save failed.
   pub readonly has_unsaved: Bool = false,
-  pub save_problem: Text? = none,
+  pub readonly save_problem: SaveProblem? = none,
   // The shelf was read-only at the start, and no save has succeeded since.
   pub readonly is_read_only: Bool,
   pub readonly quit_warning: QuitWarning = :off,
@@ -32,6 +32,7 @@ pub type App {
   claim @selected == 0 or @selected < @shelf.hatchlings.size
   // The warning is on the shelf's screen, and is only about a chick that's unsaved.
   claim @quit_warning == :off or (@shows_shelf and @has_unsaved)
+  claim @save_problem is none or @has_unsaved
   claim every method { keeps(old @shelf, @shelf) }
   claim every method except [act] { @shelf.hatchlings == old @shelf.hatchlings }
   claim every method except [act, mark_saved] { @has_unsaved == old @has_unsaved }
@@ -85,6 +86,12 @@ pub fn App.act(edit self, action: Action, now: Moment) {
 
 pub fn App.mark_saved(edit self) {
   (@has_unsaved, @save_problem, @is_read_only, @quit_warning) = (false, none, false, :off)
+}
+
+pub fn App.mark_save_failed(edit self, problem: SaveProblem) {
+  proved require @has_unsaved
+
+  @save_problem = problem
 }
 
 pub fn App.warn_of_quitting(edit self, now: MonotonicTime) {

@@ -6,6 +6,7 @@ import cli
 import io
 import screen_io { ScreenIo }
 import settings
+import system
 import terminal
 import extra/term_ui as ui
 import ./app { App }
@@ -59,7 +60,7 @@ fn shelf_path(options: Options) -> Path {
 }
 
 fn save_new_shells(path: Path, edit app: App) {
-  claim app.has_unsaved == fails
+  claim app.has_unsaved == (app.save_problem is not none)
   claim before shelf.save(saved_at, shown) {
     old app.has_unsaved and saved_at == path and shown == old app.shelf.hatchlings
   }
@@ -72,21 +73,24 @@ fn save_new_shells(path: Path, edit app: App) {
     }
   }
 
-  if app.has_unsaved {
-    shelf.save(path, app.shelf.hatchlings)
-    app.mark_saved()
-  }
-}
+  if not app.has_unsaved { return }
+  shelf.save(path, app.shelf.hatchlings) catch e {
+    app.mark_save_failed(match e {
+      shelf.Unreadable(_) => :damaged
+      io.Error(error) => :cannot_write(error.reason)
+    })
 
-fn try_to_save(path: Path, edit app: App) {
-  save_new_shells(path, edit app) catch e { app.save_problem = "{e}" }
+    return
+  }
+
+  app.mark_saved()
 }
 
 // Play goes on after a failure. The save is tried again at the next hatching, and on quitting.
 fn autosave(path: Path, edit app: App) {
   if app.has_unsaved and ui.after("save {app.shelf.hatchlings.size}", 1ms) {
     // A q that came first has just tried.
-    if app.quit_warning is :off { try_to_save(path, edit app) }
+    if app.quit_warning is :off { save_new_shells(path, edit app) }
   }
 }
 
@@ -98,7 +102,7 @@ fn run_on_screen(path: Path, edit app: App) -> ui.Ending {
   options = ui.Options { uses_mouse: false }
   (ending, received) = terminal.full_screen(time_to_stop, screen => with ScreenIo = screen.io() {
     ui.run(edit app, options, (edit draft, edit provider) => with ui.View = edit provider {
-      view.show(edit draft, (edit current) => try_to_save(path, edit current))
+      view.show(edit draft, (edit current) => save_new_shells(path, edit current))
       autosave(path, edit draft)
     })
   })
@@ -131,8 +135,10 @@ fn main() -> u8 {
     io.report(1, "out-of-the-egg: can't use the terminal: {e}")
   }
 
-  save_new_shells(path, edit app) catch e {
-    return io.report(1, "out-of-the-egg: can't save the newest shells: {e}")
+  save_new_shells(path, edit app)
+  if app.save_problem is some(problem) {
+    whole_path = system.unquoted_line(path.display())
+    return io.report(1, "out-of-the-egg: can't save the newest shells: {whole_path}: {problem}")
   }
 
   exit_code

@@ -656,14 +656,6 @@ test "the chicks that were missing follow those that another copy has saved in a
   expect exit_code == 0 and saved_times() == [90s, 15600ms, 16800ms, 18s, first, second]
 }
 
-// Plays the egg to the end, with no screen.
-fn hatch_in(edit app: App) {
-  while app.game.stage is not :hatched {
-    app.keep_time(app.ticker.read_at + game.tick_time * 3, true)
-    if players.choose(app.game, Habits {}) is some(action) { app.act(action, Clock.now()) }
-  }
-}
-
 // These differ from the first in just one thing, so a shortcut in telling chicks apart loses one.
 fn similar_chicks() -> List<shelf.Hatchling> {
   plain = players.hatchling(9s)
@@ -691,7 +683,7 @@ test "whatever shelf the file has become, a save adds just the chicks that it la
   chicks = similar_chicks()
   earlier: List<Int> = each([], [4, 0, 2], [5, 3, 1, 0])
   var hatched = App.new(hen(1), shelf_of(earlier.map(at => chicks[at])))
-  hatch_in(edit hatched)
+  players.hatch_in(edit hatched)
 
   // The file has up to three chicks, in every order. They may include the new one, since a save
   // that seemed to fail may have worked.
@@ -824,7 +816,7 @@ test "whatever keys are pressed, an unsaved chick is lost only by a q just after
   run_as_written()
   cut_shelf_short()
   var hatched = App.new(hen(1), shelf.Shelf.new())
-  hatch_in(edit hatched)
+  players.hatch_in(edit hatched)
   hatched.start_egg(hen(2))
 
   // Space does nothing on the shelf, and r does nothing in the egg.

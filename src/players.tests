@@ -1,4 +1,5 @@
 // Players for tests. They press one key in every third tick.
+import ./app { App }
 import ./egg { Egg, Kind }
 import ./game { Action, Game }
 import ./grid { Row, Spot }
@@ -130,6 +131,14 @@ pub fn play(edit game: Game, habits: Habits) {
     if choose(game, habits) is some(action) { game.act(action) }
     if game.stage is :hatched { return }
     for _ in 0..3 { game.tick() }
+  }
+}
+
+// Plays the app's egg to the end, with no screen.
+pub fn hatch_in(edit app: App) {
+  while app.game.stage is not :hatched {
+    app.keep_time(app.ticker.read_at + game.tick_time * 3, true)
+    if choose(app.game, Habits {}) is some(action) { app.act(action, Clock.now()) }
   }
 }
 

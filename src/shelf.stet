@@ -2,6 +2,7 @@
 import bytes { Bytes }
 import file_details
 import io
+import system { FsError }
 import ./egg { Egg, Kind }
 import ./game { Game }
 import ./grid { Row, columns }
@@ -171,6 +172,18 @@ pub data Unreadable {}
 
 pub Unreadable is Shown {
   fn text(self) -> LogLine { "its file is damaged, or holds something else" }
+}
+
+// Why a save failed. It leaves out the path, so that it always fits on the screen.
+pub type SaveProblem = damaged | cannot_write(FsError)
+
+pub SaveProblem is Shown {
+  fn text(self) -> LogLine {
+    match self {
+      :damaged => "{Unreadable {}}"
+      :cannot_write(reason) => "{reason}"
+    }
+  }
 }
 
 // `contents` is none if there's no file yet.

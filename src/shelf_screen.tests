@@ -1,3 +1,4 @@
+import system
 import ./game { Game }
 import ./grid { Spot }
 import ./maps
@@ -122,5 +123,20 @@ test "each place on the plank has the picture of its own chick's shell" {
       expect shown[slots_left + slot * slot_width..].first_items(line.char_count())
         == line.char_list()
     }
+  }
+}
+
+test "every reason for a failed save fits on the screen, above the warning about quitting" {
+  var app = App.new(hen(1), Shelf.new(), is_read_only: true)
+  players.hatch_in(edit app)
+  app.warn_of_quitting(Clock.monotonic())
+  app.show_warning()
+  problems = system.FsError.all.map(reason => shelf.SaveProblem.cannot_write(reason))
+  for problem in problems + [:damaged] {
+    var frame = Frame.new((80, 24))
+    app.mark_save_failed(problem)
+    draw(edit frame, app)
+    expect frame.text().lines()[1..3].map(line => line.trim()).join("\n")
+      == "Not saved yet: {problem}\nPress q again to quit without saving."
   }
 }

@@ -10,7 +10,7 @@ These hold for every kind of egg.
 3. Cracks join across the map's seam just as they do anywhere else.
 4. A damaged cell never heals.
 5. However badly I pace the chick, it can still hatch, even from a goose's egg with no pore opened.
-6. My score is the time that I took, and it doesn't change once the chick is out.
+6. My score is the time that I took, however quickly I press keys, and it doesn't change once the chick is out.
 7. An earlier chick's shell is never lost from the shelf.
 8. If the game starts, it has either read my shelf or found that it can make one there.
 9. Starting the game, refused or not, never loses or changes a saved chick, even while another copy is starting or saving on the same shelf.

@@ -64,7 +64,7 @@ No move or tick runs forever. That no move, tick or save panics, and that a save
 - **Holding back.** Off the crest, a push either takes the cap off or costs the chick nothing. If the chick was able to push and the cap stays on, the push is held back: it starts the clock and is reported, and nothing else in the game changes. On the crest, a push that the chick is able to make is never held back, and has its whole force.
 - **A way out.** However a game has been played, resting makes the chick fit to push, and there are moves that hatch it without opening any hole or pore. src/way_out.stet has them.
 - **The score.** The first move starts the clock, each tick after it adds 50 ms, and moves add nothing. Once the chick is out, its time and its shell don't change.
-- **Pauses.** A pause adds nothing, and all the time between pauses counts. That's proved for each reading of the clock, however soon or late it comes. Telling when the game is paused, that opening the shelf keeps a partly played tick, and that the chick lives through every tick, are only tested. That a move keeps a partly played tick is neither proved nor tested.
+- **Pauses.** A pause adds nothing, and all the time between pauses counts. That's proved for each reading of the clock, however soon or late it comes. A move, or opening or closing the shelf, keeps a partly played tick. Telling when the game is paused, and that the chick lives through every tick, are only tested.
 - **The shelf.** A chick that hatches goes on it once, with its own kind, number, time and shell, and no other comes or goes during a run. That two chicks who played an egg in just the same way are both kept is only tested.
 - **Saving.** A chick waits to be saved until a save of the whole shelf has succeeded, and no save is tried unless one is waiting. A save keeps every chick of the file in its place, and adds just those of the game's that it lacks, each once and in their order. It writes nothing over a damaged file. However the game ends, short of a crash or a kill, there's one more try. That the path is your shelf's, and that what a save makes gets to the disk, are only tested.
 - **Quitting.** In a terminal that's large enough, q quits only if no chick is unsaved or the warning is up, and the warning is only ever up on the shelf. That it's drawn, that any other key takes it down, and that q does try the save and quit, are only tested.

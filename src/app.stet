@@ -39,6 +39,8 @@ pub type App {
   claim every method except [mark_saved] { @is_read_only == old @is_read_only }
   // Only a move or the clock changes a game, so pausing, browsing and saving can't heal its shell.
   claim every method except [start_egg, act, keep_time] { identical(@game, old @game) }
+  // No move or other key touches the part of a tick that has been played.
+  claim every method except [start_egg, keep_time] { @ticker == old @ticker }
 
 pub fn App.new(egg: Egg, take shelf: Shelf, is_read_only: Bool = false) -> App {
   claim result.game.egg == egg and result.shelf.hatchlings == (old shelf).hatchlings

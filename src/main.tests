@@ -90,6 +90,16 @@ test "opening the shelf every 20 ms doesn't stop the clock between times" {
   expect last_screen().contains("Time 0:03.00")
 }
 
+test "a key every 30 ms doesn't slow or hurry the clock" {
+  set_time_limit(120s)
+  run_as_written()
+  shelf.make_if_missing("shelf")
+  key = each("\x1b[A", "\x1b[B", "\x1b[D", "\x1b[C", " ", "\r")
+  for count in 0..=100 { Stdin.after(105ms + 30ms * count, key) }
+  Stdin.after(3106ms, "q")
+  expect main() == 0 and last_screen().contains("Time 0:03.00")
+}
+
 test "the clock starts again, with no key, once the terminal is large enough" {
   run_as_written()
   start_clock_at_5ms()

@@ -84,6 +84,9 @@ fn keep_time(edit app: App, is_playing: Bool) {
 }
 
 fn show_egg(edit app: App) {
+  // Whichever key is pressed, it neither gains nor loses time.
+  claim app.game.time == old app.game.time and app.ticker == old app.ticker
+
   centered((edit frame) => egg_screen.draw(edit frame, app.game, app.shelf, app.is_read_only))
   for (key, action) in action_keys {
     if ui.is_pressed(key) { app.act(action, Clock.now()) }

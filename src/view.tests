@@ -220,6 +220,21 @@ test "the clock shows the time in the egg, to the last whole tick" (spells: Spel
   }
 }
 
+// The moves take turns, so some are made and some are beyond the chick. x does nothing.
+test "no key gains or loses time, however quickly it follows the last" {
+  set_time_limit(120s)
+  keys = Action.all.map(action => players.key_for(action)) + ["x"]
+  (gap, look) = (each(0s, 1ms, 30ms, 49999us, 50ms, 130ms), each(0s, 20ms))
+  var player = Player {}
+  _ = player.press("")
+  player.let_pass(look)
+  for count in 0..35 {
+    _ = player.press(keys[count % keys.size])
+    expect player.app.game.time + player.app.ticker.into_tick == look + gap * count
+    player.session.advance(gap)
+  }
+}
+
 test "a slow terminal doesn't slow the clock" {
   var player = Player {}
   _ = player.press("k")
@@ -251,6 +266,17 @@ test "a game goes the same way however seldom it's drawn" (moves: Moves) {
     player.session.advance(game.tick_time * ticks)
     for _ in 0..ticks { model.tick() }
   }
+}
+
+test "q goes by the size that the terminal has just become" {
+  (before, after) = each(((40, 10), (80, 24)), ((80, 24), (79, 24)), ((80, 24), (80, 23)))
+  var player = Player { session: ui.Session.new(before) }
+  players.hatch_in(edit player.app)
+  player.app.start_egg(hen(1))
+  _ = player.press("")
+  player.session.resize(after)
+  _ = player.press("q")
+  expect player.session.has_quit() == (after != (80, 24))
 }
 
 test "a screen of any size can be drawn, and q quits it" (columns: u8, rows: u8) {

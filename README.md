@@ -11,7 +11,7 @@ It needs a terminal of at least 80 by 24. The map can be read without color, but
 
 A save leaves every chick that the game shows in the file, even if the file was removed or replaced during play. So quit the game before you clear a shelf.
 
-The game won't start unless it can read the shelf or make a new one, and it tells you which file is at fault. A shelf has to be an ordinary file or a link to one. It may be read-only, or in a read-only folder, but then the game warns you that new chicks can't be saved. The default folder is made for you, but a folder for `--shelf` isn't.
+The game won't start unless it can read the shelf or make a new one, and it tells you which file is at fault. A shelf has to be an ordinary file or a link to one. It may be read-only, or in a read-only folder, but then the game warns you that new chicks can't be saved. For a read-only folder, standard error also gets a line that begins "A save was denied", even if no chick hatches. The default folder is made for you, but a folder for `--shelf` isn't.
 
 A link in the default folder can't lead out of that folder, even if `--shelf` names the link. Pass `--shelf` the file that it leads to instead, and ignore the line about package.stet that comes before the game's own message. Links in other folders work.
 
@@ -67,7 +67,7 @@ No move or tick runs forever. That no move, tick or save panics, and that a save
 - **Pauses.** A pause adds nothing, and all the time between pauses counts. That's proved for each reading of the clock, however soon or late it comes. A move, or opening or closing the shelf, keeps a partly played tick. Telling when the game is paused, and that the chick lives through every tick, are only tested.
 - **The shelf.** A chick that hatches goes on it once, with its own kind, number, time and shell, and no other comes or goes during a run. That two chicks who played an egg in just the same way are both kept is only tested.
 - **Saving.** A chick waits to be saved until a save of the whole shelf has succeeded, and no save is tried unless one is waiting. A save keeps every chick of the file in its place, and adds just those of the game's that it lacks, each once and in their order. It writes nothing over a damaged file. However the game ends, short of a crash or a kill, there's one more try. That the path is your shelf's, and that what a save makes gets to the disk, are only tested.
-- **Quitting.** In a terminal that's large enough, q quits only if no chick is unsaved or the warning is up, and the warning is only ever up on the shelf. That it's drawn, that any other key takes it down, and that q does try the save and quit, are only tested.
+- **Quitting.** In a terminal that's large enough, q quits only if no chick is unsaved or the warning is up, and the warning is only ever up on the shelf. Telling whether the terminal is large enough, that the warning is drawn, that any other key takes it down, and that q does try the save and quit, are only tested.
 - **Starting.** The game takes over the terminal only after it has opened an ordinary file and read a shelf. Starting asks to write an empty shelf only if there's no file, and never asks to change one that's there. To see whether the shelf is read-only, it begins a save and always calls it off. Only starting and saving write a file. That a good shelf isn't refused, that its chicks are the ones shown, that the warning of a read-only shelf is right, and that copies take turns to write, are only tested.
 - **Records and retries.** A kind's record is held by the earliest of its quickest chicks, and a hatching never changes another kind's record. The best time for a kind, or for one egg, is the least of its chicks' times, and there's none if it has no chicks. An egg that's started from the shelf is the selected chick's, kind included, or has a random number.
 - **Medals.** A time earns the best medal whose limit it's strictly under, and a quicker time never earns a worse one. Short of gold there's a next medal, whose limit the time missed. The limits themselves, and that the next medal is just one step up, are only tested.

@@ -31,6 +31,7 @@ const time_to_stop = 5s
 
 // A chick waits to be saved until a save of the whole shelf has succeeded.
 claim never uses App.mark_saved except [save_new_shells]
+claim never uses shelf.save except [save_new_shells]
 
 // No other key or screen can quit without the warning.
 claim never uses ui.quit except [view.quit_or_warn]

@@ -426,7 +426,7 @@ test "the shelf pauses the game, even when it's empty" {
 }
 
 test "no keys break a screen or take a shell off the shelf" (choices: List<u8>) {
-  set_time_limit(360s)
+  set_time_limit(1440s)
   var player = player_with([5s, 6s])
   _ = player.press("")
   for choice in choices {

@@ -13,17 +13,9 @@ fn screen(game: Game) -> Text {
 
 // Returns the game as it was before each peck and push of a player who cuts a whole ring.
 fn moments(egg: Egg, opens_holes: Bool = true) -> List<Game> {
-  var game = Game.new(egg), seen = List<Game>()
-  while game.stage is not :hatched {
-    if players.choose(game, Habits { breaks_bridges: false, opens_holes }) is some(action) {
-      if action is :peck | :push { seen.push(game) }
-      game.act(action)
-    }
-
-    for _ in 0..3 { game.tick() }
-  }
-
-  seen
+  players.moves(Game.new(egg), Habits { breaks_bridges: false, opens_holes })
+    .filter(move => move.action is :peck | :push)
+    .map(move => move.game)
 }
 
 test "the map shows each cell as it is, and marks the bridges once 18 or fewer are left" {

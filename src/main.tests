@@ -51,18 +51,14 @@ fn type_a_hatching(
   habits: Habits = Habits {},
   egg: Egg = hen(1),
 ) -> Duration {
-  var model = Game.new(egg), now = start + game.tick_time / 2
-  while model.stage is not :hatched {
-    if players.choose(model, habits) is some(action) {
-      Stdin.after(now, players.key_for(action))
-      model.act(action)
-    }
-
-    for _ in 0..3 { model.tick() }
-    now += game.tick_time * 3
+  var now = start + game.tick_time / 2, score = 0s
+  for move in players.moves(Game.new(egg), habits) {
+    now += game.tick_time * move.ticks_before
+    Stdin.after(now, players.key_for(move.action))
+    score = move.game.time
   }
 
-  model.time
+  score
 }
 
 // Only what changes is sent to the terminal, so this replays the output without switching back to

@@ -1,4 +1,4 @@
-// Players for tests. They press one key in every third tick.
+// Players for tests.
 import ./app { App }
 import ./egg { Egg, Kind }
 import ./game { Action, Game }
@@ -102,7 +102,7 @@ fn next_hole(game: Game) -> Spot? {
   )
 }
 
-pub fn choose(game: Game, habits: Habits) -> Action? {
+fn choose(game: Game, habits: Habits) -> Action? {
   chick = game.chick
   is_on_time = habits.min_pulse <= chick.pulse() <= habits.max_pulse
   if game.yields_to(if habits.breaks_bridges { 20 } else { 0 }) {
@@ -125,20 +125,49 @@ pub fn choose(game: Game, habits: Habits) -> Action? {
   }
 }
 
+// A player presses at most one key in this many ticks.
+const ticks_per_key = 3
+
+// `game` is as it was just before the move, which came `ticks_before` ticks after the previous one.
+pub data Move { game: Game, ticks_before: Int, action: Action }
+
+fn play_and_tell(edit game: Game, habits: Habits, on_move: fn(Game, Int, Action)) {
+  var ticks_before = 0
+  for _ in 0..4000 {
+    if choose(game, habits) is some(action) {
+      on_move(game, ticks_before, action)
+      game.act(action)
+      ticks_before = 0
+    }
+
+    if game.stage is :hatched { return }
+    for _ in 0..ticks_per_key { game.tick() }
+    ticks_before += ticks_per_key
+  }
+}
+
 // Plays until the chick is out, or gives up after ten minutes.
 pub fn play(edit game: Game, habits: Habits) {
-  for _ in 0..4000 {
-    if choose(game, habits) is some(action) { game.act(action) }
-    if game.stage is :hatched { return }
-    for _ in 0..3 { game.tick() }
-  }
+  play_and_tell(edit game, habits, (_, _, _) => {})
+}
+
+// Returns the moves that hatch this game's chick, for a test to look at or to make again.
+pub fn moves(take game: Game, habits: Habits = Habits {}) -> List<Move> {
+  var made = List<Move>()
+  play_and_tell(edit game, habits, (before, ticks_before, action) => {
+    made.push(Move { game: before, ticks_before, action })
+  })
+
+  if game.stage is not :hatched { panic("the player gave up") }
+  made
 }
 
 // Plays the app's egg to the end, with no screen.
 pub fn hatch_in(edit app: App) {
-  while app.game.stage is not :hatched {
-    app.keep_time(app.ticker.read_at + game.tick_time * 3, true)
-    if choose(app.game, Habits {}) is some(action) { app.act(action, Clock.now()) }
+  app.keep_time(app.ticker.read_at, true)
+  for move in moves(app.game) {
+    app.keep_time(app.ticker.read_at + game.tick_time * move.ticks_before, true)
+    app.act(move.action, Clock.now())
   }
 }
 

@@ -28,6 +28,16 @@ fn Player.wait(edit self, ticks: Int) -> Text {
   @press("")
 }
 
+fn Player.make(edit self, move: players.Move) {
+  _ = @wait(move.ticks_before)
+  _ = @press(players.key_for(move.action))
+}
+
+fn Player.hatch(edit self) -> Text {
+  for move in players.moves(@app.game) { @make(move) }
+  @wait(15)
+}
+
 test "the arrows and hjkl move the beak" {
   var player = Player {}
   _ = player.press("\x1b[C\x1b[C\x1b[D\x1b[A\x1b[A\x1b[B")
@@ -85,7 +95,10 @@ test "a push one tick before or after the green is held back, and isn't remember
 test "a loose cap waits for a push on the green, if the one in the trough was held back" {
   set_time_limit(120s)
   var player = Player {}
-  while player.app.game.weakest.hold > 15 { player.play_a_move(Habits { breaks_bridges: false }) }
+  for move in players.moves(player.app.game, Habits { breaks_bridges: false }) {
+    if move.game.weakest.hold > 15 { player.make(move) }
+  }
+
   while player.app.game.chick.strength < 1000 or player.app.game.chick.breath < 1000 {
     _ = player.wait(1)
   }
@@ -125,22 +138,19 @@ test "a peck in the trough isn't held back" {
 test "ten pushes that are held back change neither a chick's time nor its shell" {
   set_time_limit(120s)
   var steady = player_in(duck(3)), hasty = player_in(duck(3)), pecks = 0, slips = 0
-  while not steady.app.shows_shelf {
-    if players.choose(steady.app.game, Habits {}) is some(action) {
-      _ = steady.press(players.key_for(action))
-      _ = hasty.press(players.key_for(action))
-      if action is :peck { pecks += 1 }
-    }
-
-    for _ in 0..3 {
+  for move in players.moves(steady.app.game) {
+    steady.make(move)
+    for _ in 0..move.ticks_before {
       if pecks == 1 and slips < 10 and hasty.app.game.chick.pulse() < 100 {
         expect hasty.press("\r").contains(held_back_advice)
         slips += 1
       }
 
-      _ = steady.wait(1)
       _ = hasty.wait(1)
     }
+
+    _ = hasty.press(players.key_for(move.action))
+    if move.action is :peck { pecks += 1 }
   }
 
   expect slips == 10
@@ -283,17 +293,6 @@ test "a screen of any size can be drawn, and q quits it" (columns: u8, rows: u8)
   var player = Player { session: ui.Session.new((Int(columns), Int(rows))) }
   _ = player.press(" q")
   expect player.session.has_quit()
-}
-
-fn Player.play_a_move(edit self, habits: Habits) {
-  if players.choose(@app.game, habits) is some(action) { _ = @press(players.key_for(action)) }
-
-  _ = @wait(3)
-}
-
-fn Player.hatch(edit self) -> Text {
-  while not @app.shows_shelf { @play_a_move(Habits {}) }
-  @wait(12)
 }
 
 fn player_with(times: [Duration]) -> Player {

@@ -5,10 +5,12 @@ import system { FakeDisk, FakeEnv, FakeLog, FakeStdin, FakeStdout }
 import tasks
 import unix { FakeTerminal }
 import extra/tui
+import /test/old_shelf
 import ./game { Game }
 import ./grid
 import ./maps
 import ./players { Habits, goose, hen }
+import ./shelves { saved_chicks, saved_times, shelf_of }
 
 with Env = FakeEnv { vars: Map(), arguments: ["--seed", "1", "--shelf", "shelf"] },
   Fs, Disk, FileInfo, FileControl = FakeDisk.new(),
@@ -69,6 +71,18 @@ fn last_screen() -> Text {
   pane.frame(0).text()
 }
 
+// Runs main, and does this beside it after a second, when the game has read its shelf. Returns the
+// exit code.
+fn run_beside<E>(meanwhile: concurrent fn() fails E) -> u8 {
+  tasks.all(
+    () => main(),
+    () => {
+      _ = tasks.sleep(1s)
+      meanwhile()
+    },
+  ).0
+}
+
 // Making a shelf takes a few milliseconds, which would delay the key, so that's done beforehand.
 fn start_clock_at_5ms() {
   shelf.make_if_missing("shelf")
@@ -119,10 +133,6 @@ test "the clock stops while Ctrl-Z has suspended the program" {
   expect last_screen().contains("Time 0:02.00")
 }
 
-fn saved_times(path: Path = "shelf") -> List<Duration> {
-  shelf.load(path).hatchlings.map(hatchling => hatchling.time)
-}
-
 test "a chick is saved after the earlier ones, with the time that it took" {
   run_as_written()
   shelf.save("shelf", [players.hatchling(90s)])
@@ -158,12 +168,9 @@ test "every earlier chick is loaded, from under XDG_DATA_HOME if that's set" {
   expect main() == 0 and last_screen().contains("chick 3 of 3")
 }
 
-// The built program wrote this file, so it shows whether a player's shelf can still be read.
-const three_chicks: [u8] = embed "samples/three_chicks.shelf"
-
 test "a real shelf file is shown" {
   run_as_written()
-  Fs.files["shelf"] = copy three_chicks
+  old_shelf.put()
   Stdin.after(10ms, "s")
   Stdin.after(20ms, "q")
   expect main() == 0
@@ -180,10 +187,10 @@ test "in play, the egg is named, with whichever bests there are for its kind and
     ("--kind goose", "Goose egg ", ""),
   )
 
-  Fs.files["shelf"] = copy three_chicks
+  old_shelf.put()
   Env.arguments = "{arguments} --shelf shelf".words().map(word => copy word)
   Stdin.after(1s, "q")
-  expect main() == 0 and Fs.files["shelf"] == three_chicks
+  expect main() == 0 and Fs.files["shelf"] == old_shelf.contents
   expect last_screen().contains(title) and last_screen().lines()[21].trim() == bests
 }
 
@@ -191,15 +198,15 @@ test "a chick is saved with its kind, behind the hens of a file from before ther
   set_time_limit(120s)
   run_as_written()
   kind = each(Kind.all)
-  Fs.files["shelf"] = copy three_chicks
-  earlier = shelf.load("shelf").hatchlings
+  old_shelf.put()
+  earlier = saved_chicks()
   expect earlier.map(chick => chick.egg()) == [hen(1), hen(3), hen(2)]
 
   Env.arguments = ["--kind", kind.name, "--seed", "3", "--shelf", "shelf"]
   time = type_a_hatching(egg: Egg { kind, seed: 3 })
   Stdin.after(2m, "q")
   expect main() == 0
-  saved = shelf.load("shelf").hatchlings
+  saved = saved_chicks()
   expect saved.size == 4 and saved[..3] == earlier
   expect saved[3].egg() == Egg { kind, seed: 3 } and saved[3].time == time
 }
@@ -220,7 +227,7 @@ test "any other word for a kind is refused, with the kinds' names, and no shelf 
 
 test "a shelf file with a wrong byte is refused, or still has every chick" (at: u16, byte: u8) {
   run_as_written()
-  var damaged = copy three_chicks
+  var damaged = copy old_shelf.contents
   damaged[at % damaged.size] = byte
   Fs.files["shelf"] = damaged
   Stdin.after(10ms, "shh")
@@ -253,7 +260,7 @@ test "a save that fails is shown, and tried again at the end" {
   shelf.make_if_missing("shelf")
   time = type_a_hatching()
   Stdin.after(1m, "q")
-  exit_code = run_after(() => {
+  exit_code = run_beside(() => {
     Fs.failing_changes = [0]
     _ = tasks.sleep(50s)
     expect last_screen().contains("Not saved yet") and last_screen().contains("Hen egg 1, silver")
@@ -269,18 +276,13 @@ fn type_two_hatchings() -> (Duration, Duration) {
   (first, type_a_hatching(1m, Habits { breaks_bridges: false }))
 }
 
-// Runs main, with `meanwhile` beside it, and quits after three minutes. Returns the exit code.
-fn run_beside<E>(meanwhile: concurrent fn() fails E) -> u8 {
-  Stdin.after(3m, "q")
-  tasks.all(() => main(), () => meanwhile()).0
-}
-
 test "each chick of a run is saved as it hatches" {
   set_time_limit(120s)
   run_as_written()
   (first, second) = type_two_hatchings()
+  Stdin.after(3m, "q")
   exit_code = run_beside(() => {
-    _ = tasks.sleep(first + 1s)
+    _ = tasks.sleep(first)
     expect saved_times() == [first]
     _ = tasks.sleep(1m - first + second)
     expect saved_times() == [first, second]
@@ -306,8 +308,9 @@ test "a save that fails is tried again at the next hatching" {
   (first, second) = type_two_hatchings()
   shelf.make_if_missing("shelf")
   Fs.free_bytes = 0
+  Stdin.after(3m, "q")
   exit_code = run_beside(() => {
-    _ = tasks.sleep(1m)
+    _ = tasks.sleep(59s)
     expect saved_times().is_empty()
     Fs.free_bytes = 1_000_000
     _ = tasks.sleep(second + 1s)
@@ -329,6 +332,7 @@ test "all the chicks whose saves failed are saved at the end, however it comes" 
 
   shelf.make_if_missing("shelf")
   Fs.free_bytes = 0
+  Stdin.after(3m, "q")
   _ = run_beside(() => {
     _ = tasks.sleep(2m)
     expect saved_times().is_empty()
@@ -342,12 +346,8 @@ test "all the chicks whose saves failed are saved at the end, however it comes" 
 test "a chick that another copy saves during the game is kept" {
   run_as_written()
   time = type_a_hatching()
-  exit_code = run_beside(() => {
-    _ = tasks.sleep(1s)
-    shelf.save("shelf", [players.hatchling(90s)])
-    _ = tasks.sleep(1m)
-  })
-
+  Stdin.after(3m, "q")
+  exit_code = run_beside(() => shelf.save("shelf", [players.hatchling(90s)]))
   expect exit_code == 0 and saved_times() == [90s, time]
 }
 
@@ -450,7 +450,7 @@ test "a new shelf has no chicks, and then keeps the first, even through a link t
 
 test "the chicks of a file from before there were kinds have medals" {
   run_as_written()
-  Fs.files["shelf"] = copy three_chicks
+  old_shelf.put()
   hazel = look_at_shelf()
   expect hazel.contains("Hazel hatched in 0:18.00, 0:02.40 off the record")
   expect hazel.contains("Hen egg 2, silver (gold is under 18 s)")
@@ -462,7 +462,7 @@ test "the chicks of a file from before there were kinds have medals" {
 
 test "a duck takes the ducks' record and leaves the hens', and a tie doesn't take it away" {
   run_as_written()
-  Fs.files["shelf"] = copy three_chicks
+  old_shelf.put()
   first = shelf.Hatchling { ..players.hatchling(25s, :duck), seed: 3 }
   shelf.save("shelf", [first])
   four = look_at_shelf()
@@ -514,15 +514,21 @@ test "the longest egg number fits, in play and on the shelf, with everything els
     == "←→ browse  b best  r retry  n new egg  1 hen  2 duck  3 goose  s back  q quit"
 }
 
+// Has the game use the old shelf, in a folder of its own, with these permissions.
+fn use_kept_shelf(file_mode: Int, folder_mode: Int) {
+  io.make_folders("kept")
+  old_shelf.put("kept/shelf")
+  file_details.chmod("kept/shelf", file_mode)
+  file_details.chmod("kept", folder_mode)
+  Env.arguments = ["--seed", "1", "--shelf", "kept/shelf"]
+}
+
 test "a read-only shelf starts the game, and isn't written, even in a read-only folder" {
   run_as_written()
-  Fs.files["kept/old"] = copy three_chicks
-  file_details.chmod("kept/old", 0o444)
-  file_details.chmod("kept", each(0o755, 0o555))
-  Env.arguments = ["--shelf", "kept/old"]
+  use_kept_shelf(0o444, each(0o755, 0o555))
   changes = Fs.changes_tried
   expect look_at_shelf().contains("chick 3 of 3")
-  expect Fs.files["kept/old"] == three_chicks and Fs.changes_tried == changes
+  expect Fs.files["kept/shelf"] == old_shelf.contents and Fs.changes_tried == changes
 }
 
 test "a chick that another copy saves just after this one has found no file is kept" {
@@ -568,10 +574,10 @@ fn put_obstacle(obstacle: Obstacle, folder: Path) {
   path: Path = "{folder}/shelf"
   io.make_folders(folder)
   match obstacle {
-    :damaged_file => io.save(path, three_chicks[1..])
+    :damaged_file => io.save(path, old_shelf.contents[1..])
     :empty_file => io.save(path, [])
     :unreadable_file => {
-      io.save(path, three_chicks)
+      old_shelf.put(path)
       file_details.chmod(path, 0o200)
     }
     :folder => io.make_folders(path)
@@ -601,58 +607,42 @@ test "every refusal gives the shelf's whole path and a way to play, and changes 
   expect look == (io.stat_no_follow(system.any_path(path)) catch _ { none }, Fs.files)
 }
 
-// Runs main, and does this to the shelf once the game has read it. Returns the exit code.
-fn run_after<E>(mishap: concurrent fn() fails E) -> u8 {
-  tasks.all(
-    () => main(),
-    () => {
-      _ = tasks.sleep(1s)
-      mishap()
-    },
-  ).0
-}
-
-// Puts the three hens at this path, and returns them.
-fn put_old_shelf(path: Path = "shelf") -> List<shelf.Hatchling> {
-  io.save(path, three_chicks)
-  shelf.load(path).hatchlings
-}
-
 test "a save brings back the chicks of a file that was removed, or replaced by an empty shelf" {
   set_time_limit(120s)
   run_as_written()
-  hens = put_old_shelf()
+  old_shelf.put()
+  hens = saved_chicks()
   is_replaced = each(false, true)
   time = type_a_hatching()
   Stdin.after(1m, "q")
-  exit_code = run_after(() => {
+  exit_code = run_beside(() => {
     io.remove("shelf")
     if is_replaced { _ = shelf.open("shelf") }
   })
 
   expect exit_code == 0 and saved_times() == [15600ms, 16800ms, 18s, time]
-  expect shelf.load("shelf").hatchlings[..3] == hens
+  expect saved_chicks()[..3] == hens
   expect look_at_shelf().contains("Pip 0:15.60*    Dot 0:16.80   Hazel 0:18.00")
 }
 
 test "a file that was removed stays gone if no chick hatches" {
   run_as_written()
-  _ = put_old_shelf()
+  old_shelf.put()
   Stdin.after(2s, " q")
-  expect run_after(() => io.remove("shelf")) == 0 and io.list_names(".").is_empty()
+  expect run_beside(() => io.remove("shelf")) == 0 and io.list_names(".").is_empty()
 }
 
 test "the chicks that were missing follow those that another copy has saved in a new file" {
   set_time_limit(120s)
   run_as_written()
-  _ = put_old_shelf()
+  old_shelf.put()
   Env.arguments += ["--kind", "duck"]
   egg = players.duck(1)
   first = type_a_hatching(egg: egg)
   Stdin.after(1m, "r")
   second = type_a_hatching(1m, egg: egg)
+  Stdin.after(3m, "q")
   exit_code = run_beside(() => {
-    _ = tasks.sleep(1s)
     io.remove("shelf")
     shelf.save("shelf", [players.hatchling(90s, :goose)])
     _ = tasks.sleep(first + 1s)
@@ -677,12 +667,6 @@ fn similar_chicks() -> List<shelf.Hatchling> {
   ]
 }
 
-fn shelf_of(hatchlings: [shelf.Hatchling]) -> shelf.Shelf {
-  var made = shelf.Shelf.new()
-  for hatchling in hatchlings { made.add(hatchling) }
-  made
-}
-
 test "whatever shelf the file has become, a save adds just the chicks that it lacks, in order" {
   set_time_limit(120s)
   run_as_written()
@@ -700,7 +684,7 @@ test "whatever shelf the file has become, a save adds just the chicks that it la
     var app = copy hatched, expected = copy in_file.hatchlings
     save_new_shells("shelf", edit app)
     for hatchling in hatched.shelf.hatchlings { expected.push_unique(hatchling) }
-    expect shelf.load("shelf").hatchlings == expected
+    expect saved_chicks() == expected
   }
 }
 
@@ -711,7 +695,7 @@ const quit_warning = "Press q again to quit without saving."
 fn quit_twice<E>(mishap: concurrent fn() fails E, meanwhile: concurrent fn() fails E) -> u8 {
   _ = type_a_hatching()
   for time in [1m, 2m] { Stdin.after(time, "q") }
-  run_after(() => {
+  run_beside(() => {
     mishap()
     _ = tasks.sleep(50s)
     expect last_screen().contains("Not saved yet") and not last_screen().contains(quit_warning)
@@ -721,21 +705,21 @@ fn quit_twice<E>(mishap: concurrent fn() fails E, meanwhile: concurrent fn() fai
   })
 }
 
-fn cut_shelf_short() { io.save("shelf", three_chicks[..100]) }
+fn cut_shelf_short() { io.save("shelf", old_shelf.contents[..100]) }
 
 test "q warns of an unsaved chick, and a second q quits and leaves a damaged file alone" {
   run_as_written()
-  _ = put_old_shelf()
+  old_shelf.put()
   exit_code =
     quit_twice(cut_shelf_short, () => { expect last_screen().contains("its file is damaged") })
 
-  expect exit_code == 1 and Fs.files["shelf"] == three_chicks[..100]
+  expect exit_code == 1 and Fs.files["shelf"] == old_shelf.contents[..100]
   expect Log.lines.any(line => line.contains("shelf: its file is damaged"))
 }
 
 test "the second q saves every chick, if the damaged file has been moved aside" {
   run_as_written()
-  _ = put_old_shelf()
+  old_shelf.put()
   exit_code = quit_twice(cut_shelf_short, () => io.rename("shelf", "aside"))
   expect exit_code == 0 and look_at_shelf().contains("chick 4 of 4")
 }
@@ -754,7 +738,7 @@ test "Ctrl-C, a signal and q in too small a terminal end the game without asking
   }
 
   _ = type_a_hatching()
-  expect run_after(() => Fs.free_bytes = 0) == 1
+  expect run_beside(() => Fs.free_bytes = 0) == 1
   expect Stdout.out.contains("Not saved yet") and not Stdout.out.contains("again")
 }
 
@@ -777,7 +761,7 @@ test "q pauses an egg to warn of an unsaved chick, and one q saves it once the t
   }
 
   Stdin.after(90s, "q")
-  exit_code = run_after(() => {
+  exit_code = run_beside(() => {
     if not is_busy { Fs.free_bytes = 0 }
     _ = tasks.all(
       () => if is_busy { save_slowly(85s) },
@@ -809,7 +793,7 @@ test "a q that's pressed before the warning appears doesn't answer it" {
   Stdin.after(1m, "q")
   for count in 1..=4 { Stdin.after(1m + gap * count, "q") }
   Stdin.after(3m, "q")
-  exit_code = run_after(() => {
+  exit_code = run_beside(() => {
     save_slowly(2m)
     expect last_screen().contains("it's busy") and last_screen().contains(quit_warning)
   })
@@ -842,14 +826,6 @@ test "whatever keys are pressed, an unsaved chick is lost only by a q just after
 
 const read_only_warning = "New chicks can't be saved: the shelf is read-only."
 
-// Puts the three hens in kept/shelf, and has the game use it.
-fn use_kept_shelf(file_mode: Int, folder_mode: Int) {
-  Fs.files["kept/shelf"] = copy three_chicks
-  file_details.chmod("kept/shelf", file_mode)
-  file_details.chmod("kept", folder_mode)
-  Env.arguments = ["--seed", "1", "--shelf", "kept/shelf"]
-}
-
 test "a read-only shelf is warned of on the shelf, and in each egg until the first move" {
   run_as_written()
   (file_mode, folder_mode) = each((0o444, 0o755), (0o644, 0o555))
@@ -875,7 +851,7 @@ test "the warning of a read-only shelf goes when a save succeeds" {
   time = type_a_hatching(6s)
   Stdin.after(1m, "r")
   Stdin.after(2m, "q")
-  exit_code = run_after(() => {
+  exit_code = run_beside(() => {
     expect last_screen().contains(read_only_warning)
     file_details.chmod("kept/shelf", 0o644)
     _ = tasks.sleep(50s)
@@ -918,12 +894,13 @@ test "whatever its modes, a shelf is called read-only just if a save is denied, 
 test "the reason for a failed save isn't pushed off the screen by a long path" {
   run_as_written()
   path = "/long".repeat(40)
-  Fs.files[path] = copy three_chicks
+  io.make_folders(system.any_path("/long".repeat(39)))
+  old_shelf.put(system.any_path(path))
   file_details.chmod(system.any_path(path), 0o444)
   Env.arguments = ["--seed", "1", "--shelf", path]
   time = type_a_hatching()
   for at in [1m, 2m] { Stdin.after(at, "q") }
-  exit_code = run_after(() => {
+  exit_code = run_beside(() => {
     for wait in [time, 1m] {
       _ = tasks.sleep(wait)
       expect last_screen().contains("Not saved yet") and last_screen().contains("access is denied")
@@ -951,7 +928,8 @@ test "whatever stops a save, the screen has its whole reason, and the last messa
   folder = system.any_path("{data_home}/out-of-the-egg")
   Env.vars["XDG_DATA_HOME"] = data_home
   Env.arguments = ["--seed", "1"]
-  Fs.files["{data_home}/out-of-the-egg/shelf"] = copy three_chicks
+  io.make_folders(folder)
+  old_shelf.put("{folder}/shelf")
   exit_code = quit_twice(
     () => {
       io.remove("{folder}/shelf")

@@ -1,10 +1,9 @@
 import system { FakeDisk, FakeLog }
 import tasks
 import ./players { Habits, hatchling }
+import ./shelves { saved_chicks, saved_times, shelf_of }
 
 with Fs, Disk, FileInfo, FileControl = FakeDisk.new(), Log = FakeLog.new()
-
-fn saved_times() -> List<Duration> { load("shelf").hatchlings.map(each_one => each_one.time) }
 
 test "a shell breaks along its weakest ring, and is the same when it's read back" {
   var game = Game.new(Egg { kind: each(Kind.all), seed: each(3, 10) })
@@ -14,7 +13,7 @@ test "a shell breaks along its weakest ring, and is the same when it's read back
   expect game.weakest.spots.all(spot => spot.row <= hatched.rim[spot.column])
 
   save("shelf", [hatched])
-  expect load("shelf").hatchlings == [hatched]
+  expect saved_chicks() == [hatched]
 }
 
 test "a chick that's saved twice is on the shelf once" {
@@ -78,8 +77,7 @@ data LooseShelf { hatchlings: List<LooseHatchling> }
 LooseShelf is Bytes
 
 test "a file is refused if a goose has a hole that's in no pore, or another kind has pores" {
-  var goose_shelf = Shelf.new()
-  goose_shelf.add(hatchling(9s, :goose))
+  goose_shelf = shelf_of([hatchling(9s, :goose)])
   var loose = bytes.try_decode<LooseShelf>(bytes.encode(goose_shelf)) else panic("it's a shelf")
   edit chick = loose.hatchlings[0]
   pore = chick.shell.pores[0]

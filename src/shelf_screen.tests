@@ -1,15 +1,14 @@
 import system
+import ./egg { Kind }
 import ./game { Game }
 import ./grid { Spot }
 import ./maps
 import ./players { Habits, goose, hen }
 import ./shelf { Shelf }
-import ./egg { Kind }
+import ./shelves { shelf_of }
 
 fn screen(hatchlings: [Hatchling], selected: Int) -> Text {
-  var shelf = Shelf.new(), frame = Frame.new((80, 24))
-  for hatchling in hatchlings { shelf.add(hatchling) }
-  var app = App.new(hen(0), shelf)
+  var app = App.new(hen(0), shelf_of(hatchlings)), frame = Frame.new((80, 24))
   app.select(selected)
   draw(edit frame, app)
   frame.text()

@@ -2,11 +2,24 @@
 import ./egg { Kind }
 import ./grid { Spot }
 import ./players { Habits, duck, hen }
-import ./shelf { Hatchling, Shelf }
+import ./shelf { Hatchling }
+import ./shelves { shelf_of }
 
 type Player {
   session: ui.Session = ui.Session.new((80, 24)),
-  app: App = App.new(hen(1), Shelf.new()),
+  app: App = App.new(hen(1), shelf_of([])),
+}
+
+fn player_in(egg: Egg, hatchlings: [Hatchling] = []) -> Player {
+  Player { app: App.new(egg, shelf_of(hatchlings)) }
+}
+
+// Its shelf has hens with these times, from eggs 0, 1 and so on.
+fn player_with(times: [Duration]) -> Player {
+  player_in(
+    hen(1),
+    List.filled_by(times.size, seed => { Hatchling { ..players.hatchling(times[seed]), seed } }),
+  )
 }
 
 // Types the keys, and returns the text on the screen.
@@ -56,8 +69,6 @@ test "the screen says how a peck or a push went" {
 }
 
 const held_back_advice = "Held back. Push when the beak is green."
-
-fn player_in(egg: Egg) -> Player { Player { app: App.new(egg, Shelf.new()) } }
 
 test "a push in the trough is held back, and starts the clock as aiming does" {
   (kind, hold) = each((Kind.hen, 99), (:duck, 72), (:goose, 182))
@@ -295,12 +306,6 @@ test "a screen of any size can be drawn, and q quits it" (columns: u8, rows: u8)
   expect player.session.has_quit()
 }
 
-fn player_with(times: [Duration]) -> Player {
-  var shelf = Shelf.new()
-  for seed, time in times { shelf.add(Hatchling { ..players.hatchling(time), seed }) }
-  Player { app: App.new(hen(1), shelf) }
-}
-
 test "a new shell is shown beside the earlier ones, with its time" {
   var player = player_with([90s, 80s])
   screen = player.hatch()
@@ -337,18 +342,14 @@ test "r starts the selected chick's egg afresh" {
 }
 
 test "b selects the record holder of the selected chick's kind" {
-  var shelf = Shelf.new()
-  for seed, (time, kind) in [
-    (9s, Kind.hen),
-    (7s, Kind.duck),
-    (5s, Kind.hen),
-    (7s, Kind.duck),
-    (60s, Kind.goose),
-  ] {
-    shelf.add(Hatchling { ..players.hatchling(time, kind), seed })
-  }
+  chicks: [(Duration, Kind)] = [(9s, :hen), (7s, :duck), (5s, :hen), (7s, :duck), (60s, :goose)]
+  var player = player_in(
+    hen(1),
+    List.filled_by(chicks.size, seed => {
+      Hatchling { ..players.hatchling(chicks[seed].0, chicks[seed].1), seed }
+    }),
+  )
 
-  var player = Player { app: App.new(hen(1), shelf) }
   steps_back = each(0..5)
   holder = [5, 2, 3, 2, 3][steps_back]
   expect player.press("s{"h".repeat(steps_back)}b").contains("chick {holder} of 5")
@@ -366,9 +367,7 @@ test "n starts a different egg each time" {
 
 test "r retries an egg of the selected chick's kind, and n keeps to the kind last started" {
   (playing, saved) = (each(Kind.all), each(Kind.all))
-  var shelf = Shelf.new()
-  shelf.add(players.hatchling(9s, saved))
-  var player = Player { app: App.new(Egg { kind: playing, seed: 1 }, shelf) }
+  var player = player_in(Egg { kind: playing, seed: 1 }, [players.hatchling(9s, saved)])
   _ = player.press("sn")
   expect player.app.game.egg.kind == playing
   _ = player.press("sr")

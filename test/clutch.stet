@@ -1,12 +1,11 @@
 // Makes the chicks for a large shelf.
 import bytes
 import ../src/shelf { Hatchling, Shelf }
-
-const three_chicks: [u8] = embed "../src/samples/three_chicks.shelf"
+import ./old_shelf
 
 // These differ only in when they hatched. Two calls share the chicks whose numbers overlap.
 pub fn chicks(first: Int, count: Size) -> List<Hatchling> {
-  sample = bytes.try_decode<Shelf>(three_chicks) else panic("the sample is a shelf")
+  sample = bytes.try_decode<Shelf>(old_shelf.contents) else panic("the sample is a shelf")
   pattern = sample.hatchlings[0]
   List.filled_by(count, at => {
     Hatchling { ..pattern, hatched_at: pattern.hatched_at + 1s * (first + at) }

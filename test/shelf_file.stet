@@ -2,9 +2,8 @@
 // that meet the limits in package.stet.
 import file_details
 import io
+import ./old_shelf
 import ./running { Running }
-
-const three_chicks: [u8] = embed "../src/samples/three_chicks.shelf"
 
 fn check_refused(take game: Running, expected: [Str]) {
   message = game.refusal()
@@ -24,7 +23,7 @@ fn check_link_out_of_data_folder() {
   link = "data/out-of-the-egg/shelf"
   io.make_folders("data/out-of-the-egg")
   io.make_folders("other")
-  io.save("other/chicks", three_chicks)
+  old_shelf.put("other/chicks")
   file_details.make_symlink("../../other/chicks", "data/out-of-the-egg/shelf")
 
   // The limits bar a link out of the data folder, even if --shelf names it.
@@ -32,12 +31,12 @@ fn check_link_out_of_data_folder() {
   check_refused(running.start(link), [link, "other/chicks", "--shelf FILE"])
   check_shows_three_chicks(running.start("other/chicks"))
   check_shows_three_chicks(running.start(link, data_home: "elsewhere"))
-  if io.read("other/chicks") != three_chicks { panic("the shelf was changed") }
+  if io.read("other/chicks") != old_shelf.contents { panic("the shelf was changed") }
 }
 
 fn check_link_within_data_folder() {
   io.make_folders("within/out-of-the-egg")
-  io.save("within/out-of-the-egg/chicks", three_chicks)
+  old_shelf.put("within/out-of-the-egg/chicks")
   file_details.make_symlink("chicks", "within/out-of-the-egg/shelf")
   check_shows_three_chicks(running.start(data_home: "within"))
 }

@@ -1,0 +1,14 @@
+// Makes shelves for tests, and reads saved ones back.
+import ./shelf { Hatchling, Shelf }
+
+pub fn shelf_of(hatchlings: [Hatchling]) -> Shelf {
+  var made = Shelf.new()
+  for hatchling in hatchlings { made.add(hatchling) }
+  made
+}
+
+pub fn saved_chicks(path: Path = "shelf") -> List<Hatchling> { shelf.load(path).hatchlings }
+
+pub fn saved_times(path: Path = "shelf") -> List<Duration> {
+  saved_chicks(path).map(hatchling => hatchling.time)
+}

@@ -351,23 +351,6 @@ test "a chick that another copy saves during the game is kept" {
   expect exit_code == 0 and saved_times() == [90s, time]
 }
 
-test "a shell that can't be saved at all is reported" {
-  run_as_written()
-  shelf.make_if_missing("shelf")
-  Fs.free_bytes = 0
-  _ = type_a_hatching()
-  Stdin.after(1m, "q")
-  Stdin.after(61s, "q")
-  expect main() == 1 and Log.lines.any(line => line.contains("can't save the newest shells"))
-}
-
-test "the game doesn't start on a file that isn't a shelf" {
-  run_as_written()
-  Fs.files["shelf"] = copy "shopping list".bytes
-  expect main() == 1 and Fs.files["shelf"] == "shopping list"
-  expect Log.lines.any(line => line.contains("can't read the shelf"))
-}
-
 // Expects main to exit with 1 at once, without drawing anything. Returns what it said.
 fn refusal() -> Text {
   Stdin.after(2s, "q")  // A game that starts by mistake has to end too.
@@ -538,23 +521,18 @@ test "a chick that another copy saves just after this one has found no file is k
   expect look_at_shelf().contains("chick 1 of 1") and saved_times() == [90s]
 }
 
-const default_shelf = "/data/out-of-the-egg/shelf"
-
-fn use_default_shelf() {
-  Env.arguments = []
-  Env.vars["XDG_DATA_HOME"] = "/data"
-}
-
-test "a damaged default shelf is named, with what to do about it" {
+test "a file that isn't a shelf is named, with what to do about it" {
   run_as_written()
-  use_default_shelf()
+  default_shelf = "/data/out-of-the-egg/shelf"
+  Env.vars["XDG_DATA_HOME"] = "/data"
+  Env.arguments = each([], ["--shelf", default_shelf])
   Fs.files[default_shelf] = copy "shopping list".bytes
   message = refusal()
-  expect message.contains(default_shelf)
+  expect message.contains("{default_shelf}: can't read the shelf")
   expect message.contains("aside") and message.contains("--shelf FILE")
   expect Fs.files[default_shelf] == "shopping list"
 
-  io.rename(default_shelf, "aside")
+  io.rename(system.any_path(default_shelf), "aside")
   expect look_at_shelf().contains("No chick has hatched yet.")
 }
 
@@ -939,5 +917,6 @@ test "whatever stops a save, the screen has its whole reason, and the last messa
   )
 
   expect exit_code == 1
-  expect Log.lines.any(line => line.contains("{data_home}/out-of-the-egg/shelf: {reason}"))
+  message = "can't save the newest shells: {data_home}/out-of-the-egg/shelf: {reason}"
+  expect Log.lines.any(line => line.contains(message))
 }

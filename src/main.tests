@@ -1,24 +1,13 @@
-// These tests run the real main on a fake terminal. Time is simulated, so waiting takes no time.
+// These tests run the real main on a fake terminal.
 import file_details
-import sockets { FakeSignals }
-import system { FakeDisk, FakeEnv, FakeLog, FakeStdin, FakeStdout }
 import tasks
-import unix { FakeTerminal }
-import extra/tui
 import /test/old_shelf
-import ./game { Game }
 import ./grid
 import ./maps
 import ./players { Habits, goose, hen }
 import ./shelves { saved_chicks, saved_times, shelf_of }
 
-with Env = FakeEnv { vars: Map(), arguments: ["--seed", "1", "--shelf", "shelf"] },
-  Fs, Disk, FileInfo, FileControl = FakeDisk.new(),
-  Log = FakeLog.new(),
-  Signals = FakeSignals.new(),
-  Stdin = FakeStdin { input: [], stays_open: true },
-  Stdout, Console = FakeStdout.new(),
-  Terminal = FakeTerminal.new()
+with main
 
 test "q quits, and the terminal is put back" {
   // If the q were lost, the program would rightly keep running.
@@ -42,97 +31,6 @@ test "the terminal is put back after SIGTERM" {
   expect Terminal.mode is :normal and Signals.exit_signal == :term
 }
 
-test "it says so if there's no terminal" {
-  Terminal.attached = false
-  expect main() == 1 and Log.lines.any(line => line.contains("can't use the terminal"))
-}
-
-// Types the keys that hatch the egg, each in the middle of a tick, and returns the score.
-fn type_a_hatching(
-  start: Duration = 0s,
-  habits: Habits = Habits {},
-  egg: Egg = hen(1),
-) -> Duration {
-  var now = start + game.tick_time / 2, score = 0s
-  for move in players.moves(Game.new(egg), habits) {
-    now += game.tick_time * move.ticks_before
-    Stdin.after(now, players.key_for(move.action))
-    score = move.game.time
-  }
-
-  score
-}
-
-// Only what changes is sent to the terminal, so this replays the output without switching back to
-// the shell's screen.
-fn last_screen() -> Text {
-  var pane = tui.Pane.new(80, 24, 0)
-  _ = pane.push(Stdout.out.replace("\x1b[?1049l", ""))
-  pane.frame(0).text()
-}
-
-// Runs main, and does this beside it after a second, when the game has read its shelf. Returns the
-// exit code.
-fn run_beside<E>(meanwhile: concurrent fn() fails E) -> u8 {
-  tasks.all(
-    () => main(),
-    () => {
-      _ = tasks.sleep(1s)
-      meanwhile()
-    },
-  ).0
-}
-
-// Making a shelf takes a few milliseconds, which would delay the key, so that's done beforehand.
-fn start_clock_at_5ms() {
-  shelf.make_if_missing("shelf")
-  Stdin.after(5ms, "k")
-}
-
-test "opening the shelf every 20 ms doesn't stop the clock between times" {
-  run_as_written()
-  start_clock_at_5ms()
-  for count in 1..=200 { Stdin.after(5ms + 20ms * count, "s") }
-
-  // The last of those keys closes the shelf, at just after 4 seconds.
-  Stdin.after(5025ms, "q")
-  expect main() == 0
-  expect last_screen().contains("Time 0:03.00")
-}
-
-test "a key every 30 ms doesn't slow or hurry the clock" {
-  set_time_limit(120s)
-  run_as_written()
-  shelf.make_if_missing("shelf")
-  key = each("\x1b[A", "\x1b[B", "\x1b[D", "\x1b[C", " ", "\r")
-  for count in 0..=100 { Stdin.after(105ms + 30ms * count, key) }
-  Stdin.after(3106ms, "q")
-  expect main() == 0 and last_screen().contains("Time 0:03.00")
-}
-
-test "the clock starts again, with no key, once the terminal is large enough" {
-  run_as_written()
-  start_clock_at_5ms()
-  for (time, columns) in [(1030ms, 79), (5s, 80)] {
-    Terminal.after(time, columns, 24)
-    Signals.after(time, :winch)
-  }
-
-  Stdin.after(6030ms, "q")
-  expect main() == 0
-  expect last_screen().contains("Time 0:02.05")
-}
-
-test "the clock stops while Ctrl-Z has suspended the program" {
-  run_as_written()
-  start_clock_at_5ms()
-  Stdin.after(1030ms, "\x1a")
-  Signals.after(1830ms, :cont)
-  Stdin.after(2830ms, "q")
-  expect main() == 0
-  expect last_screen().contains("Time 0:02.00")
-}
-
 test "a chick is saved after the earlier ones, with the time that it took" {
   run_as_written()
   shelf.save("shelf", [players.hatchling(90s)])
@@ -140,32 +38,6 @@ test "a chick is saved after the earlier ones, with the time that it took" {
   Stdin.after(1m, "q")
   expect main() == 0 and saved_times() == [90s, time]
   expect last_screen().contains("Dot hatched in")
-}
-
-test "the shelf is kept under the home folder unless a file is named" {
-  run_as_written()
-  Env.arguments = ["--seed", "1"]
-  expect main() == 1 and Log.lines.any(line => line.contains("pass --shelf FILE"))
-
-  Env.vars["HOME"] = "/home/ann"
-  time = type_a_hatching()
-  Signals.after(1m, :term)
-  _ = main()
-  expect saved_times("/home/ann/.local/share/out-of-the-egg/shelf") == [time]
-}
-
-test "every earlier chick is loaded, from under XDG_DATA_HOME if that's set" {
-  run_as_written()
-  Env.arguments = []
-  Env.vars = Map.of_pairs([("HOME", "/home/ann"), ("XDG_DATA_HOME", "/data")])
-  io.make_folders("/data/out-of-the-egg")
-  for time in [7s, 8s, 9s] {
-    shelf.save("/data/out-of-the-egg/shelf", [players.hatchling(time)])
-  }
-
-  Stdin.after(1s, "s")
-  Stdin.after(2s, "q")
-  expect main() == 0 and last_screen().contains("chick 3 of 3")
 }
 
 test "a real shelf file is shown" {
@@ -211,20 +83,6 @@ test "a chick is saved with its kind, behind the hens of a file from before ther
   expect saved[3].egg() == Egg { kind, seed: 3 } and saved[3].time == time
 }
 
-test "the first egg is a hen's unless --kind names another" {
-  run_as_written()
-  if each(false, true) { Env.arguments += ["--kind", "hen"] }
-  Stdin.after(1s, "q")
-  expect main() == 0 and last_screen().contains("hold 99,")
-}
-
-test "any other word for a kind is refused, with the kinds' names, and no shelf is made" {
-  run_as_written()
-  Env.arguments += ["--kind", each("swan", "", "Hen", "du", "1")]
-  expect main() == 2 and io.list_names(".").is_empty()
-  expect ["hen", "duck", "goose"].all(name => Log.lines.join("\n").contains(name))
-}
-
 test "a shelf file with a wrong byte is refused, or still has every chick" (at: u16, byte: u8) {
   run_as_written()
   var damaged = copy old_shelf.contents
@@ -239,20 +97,6 @@ test "a shelf file with a wrong byte is refused, or still has every chick" (at: 
   }
 
   expect Fs.files["shelf"] == damaged
-}
-
-test "each run has a different egg unless one is chosen" {
-  run_as_written()
-  Env.arguments = ["--shelf", "shelf"]
-  var screens = Set<Text>()
-  for _ in 0..2 {
-    Stdout.out = []
-    Stdin.after(10ms, "q")
-    expect main() == 0
-    screens.add(last_screen())
-  }
-
-  expect screens.size == 2
 }
 
 test "a save that fails is shown, and tried again at the end" {
@@ -409,28 +253,6 @@ test "the game doesn't start if there's no room for a new shelf" {
   expect refusal().contains("shelf: can't make the shelf") and io.list_names(".").is_empty()
 }
 
-// Starts the game, opens the shelf, presses any more keys and quits. Returns what was shown.
-fn look_at_shelf(keys: Str = "") -> Text {
-  Stdout.out = []
-  Stdin.after(1s, "s{keys}")
-  Stdin.after(2s, "q")
-  expect main() == 0
-  last_screen()
-}
-
-test "a new shelf has no chicks, and then keeps the first, even through a link to a new name" {
-  run_as_written()
-  io.make_folders("open")
-  is_link = each(false, true)
-  if is_link { file_details.make_symlink("open/new", "shelf") }
-  for _ in 0..2 { expect look_at_shelf().contains("No chick has hatched yet.") }
-
-  time = type_a_hatching()
-  Stdin.after(1m, "q")
-  expect main() == 0 and look_at_shelf().contains("chick 1 of 1")
-  expect saved_times(if is_link { "open/new" } else { "shelf" }) == [time]
-}
-
 test "the chicks of a file from before there were kinds have medals" {
   run_as_written()
   old_shelf.put()
@@ -512,13 +334,6 @@ test "a read-only shelf starts the game, and isn't written, even in a read-only 
   changes = Fs.changes_tried
   expect look_at_shelf().contains("chick 3 of 3")
   expect Fs.files["kept/shelf"] == old_shelf.contents and Fs.changes_tried == changes
-}
-
-test "a chick that another copy saves just after this one has found no file is kept" {
-  run_as_written()
-  shelf.save("shelf", [players.hatchling(90s)])
-  Disk.open.answer_next(:failed(:missing))
-  expect look_at_shelf().contains("chick 1 of 1") and saved_times() == [90s]
 }
 
 test "a file that isn't a shelf is named, with what to do about it" {

@@ -3,8 +3,8 @@ import file_details
 import tasks
 import /test/old_shelf
 import ./grid
-import ./maps
 import ./players { Habits, goose, hen }
+import ./runs/obstacles { Obstacle, put_obstacle }
 import ./shelves { saved_chicks, saved_times, shelf_of }
 
 with main
@@ -40,32 +40,6 @@ test "a chick is saved after the earlier ones, with the time that it took" {
   expect last_screen().contains("Dot hatched in")
 }
 
-test "a real shelf file is shown" {
-  run_as_written()
-  old_shelf.put()
-  Stdin.after(10ms, "s")
-  Stdin.after(20ms, "q")
-  expect main() == 0
-  expect last_screen().contains("Pip 0:15.60*    Dot 0:16.80   Hazel 0:18.00")
-  expect last_screen().contains("Hen egg 2,") and last_screen().count("()") == 3
-}
-
-test "in play, the egg is named, with whichever bests there are for its kind and for itself" {
-  run_as_written()
-  (arguments, title, bests) = each(
-    ("--seed 3", "Hen egg 3 ", "Best hen 0:15.60    Best on this egg 0:16.80"),
-    ("--seed 4", "Hen egg 4 ", "Best hen 0:15.60"),
-    ("--seed 3 --kind duck", "Duck egg 3 ", ""),
-    ("--kind goose", "Goose egg ", ""),
-  )
-
-  old_shelf.put()
-  Env.arguments = "{arguments} --shelf shelf".words().map(word => copy word)
-  Stdin.after(1s, "q")
-  expect main() == 0 and Fs.files["shelf"] == old_shelf.contents
-  expect last_screen().contains(title) and last_screen().lines()[21].trim() == bests
-}
-
 test "a chick is saved with its kind, behind the hens of a file from before there were kinds" {
   set_time_limit(120s)
   run_as_written()
@@ -81,22 +55,6 @@ test "a chick is saved with its kind, behind the hens of a file from before ther
   saved = saved_chicks()
   expect saved.size == 4 and saved[..3] == earlier
   expect saved[3].egg() == Egg { kind, seed: 3 } and saved[3].time == time
-}
-
-test "a shelf file with a wrong byte is refused, or still has every chick" (at: u16, byte: u8) {
-  run_as_written()
-  var damaged = copy old_shelf.contents
-  damaged[at % damaged.size] = byte
-  Fs.files["shelf"] = damaged
-  Stdin.after(10ms, "shh")
-  Stdin.after(20ms, "q")
-  if main() == 0 {
-    expect last_screen().contains("chick 1 of 3") and Log.lines.is_empty()
-  } else {
-    expect Log.lines.any(line => line.contains("can't read the shelf"))
-  }
-
-  expect Fs.files["shelf"] == damaged
 }
 
 test "a save that fails is shown, and tried again at the end" {
@@ -195,130 +153,6 @@ test "a chick that another copy saves during the game is kept" {
   expect exit_code == 0 and saved_times() == [90s, time]
 }
 
-// Expects main to exit with 1 at once, without drawing anything. Returns what it said.
-fn refusal() -> Text {
-  Stdin.after(2s, "q")  // A game that starts by mistake has to end too.
-  started_at = Clock.monotonic()
-  expect main() == 1 and Stdout.out.is_empty()
-  expect Clock.monotonic() - started_at < 1s
-  Log.lines.join("\n")
-}
-
-test "the game doesn't start if the shelf's folder doesn't exist, and makes nothing" {
-  run_as_written()
-  path = each("no/such/shelf", "new/")
-  Env.arguments = ["--seed", "3", "--shelf", path]
-  expect refusal().contains(path) and io.list_names(".").is_empty()
-}
-
-test "the game doesn't start on a link into a folder that doesn't exist" {
-  run_as_written()
-  file_details.make_symlink("gone/shelf", "link")
-  Env.arguments = ["--shelf", "link"]
-  expect refusal().contains("link") and io.list_names(".") == ["link"]
-  expect file_details.link_target("link") == "gone/shelf"
-}
-
-test "the game doesn't start if it may not write in the new shelf's folder" {
-  run_as_written()
-  file_details.make_folder("locked", 0o555)
-  Env.arguments = ["--shelf", "locked/shelf"]
-  expect refusal().contains("locked/shelf") and io.list_names("locked").is_empty()
-}
-
-test "wherever a new shelf is put, the game starts just if a chick can be saved there" {
-  run_as_written()
-  file_details.make_folder("open", 0o755)
-  file_details.make_folder("locked", 0o555)
-  Fs.files["file"] = []
-  folder = each("", "open/", "locked/", "file/", "gone/", "open/gone/", "gone/../", "open/../")
-  var path = folder + each("new", "new/", "new/.")
-  if each(false, true) {
-    file_details.make_symlink(system.any_path(path), "link")
-    path = "link"
-  }
-
-  Env.arguments = ["--shelf", path]
-  Stdin.after(10ms, "q")
-  has_started = main() == 0
-  var is_saved = true
-  shelf.save(system.any_path(path), [players.hatchling(9s)]) catch _ { is_saved = false }
-  expect has_started == is_saved
-  expect not io.exists("gone") and not io.exists("open/gone")
-}
-
-test "the game doesn't start if there's no room for a new shelf" {
-  run_as_written()
-  Fs.free_bytes = 0
-  expect refusal().contains("shelf: can't make the shelf") and io.list_names(".").is_empty()
-}
-
-test "the chicks of a file from before there were kinds have medals" {
-  run_as_written()
-  old_shelf.put()
-  hazel = look_at_shelf()
-  expect hazel.contains("Hazel hatched in 0:18.00, 0:02.40 off the record")
-  expect hazel.contains("Hen egg 2, silver (gold is under 18 s)")
-
-  pip = look_at_shelf("b")
-  expect pip.contains("Pip hatched in 0:15.60") and pip.contains("Pip 0:15.60*")
-  expect pip.contains("Hen egg 1, gold") and not pip.contains("under")
-}
-
-test "a duck takes the ducks' record and leaves the hens', and a tie doesn't take it away" {
-  run_as_written()
-  old_shelf.put()
-  first = shelf.Hatchling { ..players.hatchling(25s, :duck), seed: 3 }
-  shelf.save("shelf", [first])
-  four = look_at_shelf()
-  expect four.contains("Bean hatched in 0:25.00, the best time!") and four.contains("chick 4 of 4")
-  expect four.contains("Duck egg 3, bronze (silver is under 25 s)")
-  expect four.contains("Pip 0:15.60*") and four.contains("Bean 0:25.00*")
-
-  shelf.save("shelf", [shelf.Hatchling { ..first, hatched_at: first.hatched_at + 1m }])
-  Env.arguments = ["--kind", "goose", "--shelf", "shelf"]
-  five = look_at_shelf()
-  expect five.contains("chick 5 of 5") and five.contains("Olive 0:25.00") and five.count("*") == 2
-  expect look_at_shelf("b").contains("chick 4 of 5")
-  expect look_at_shelf("n").contains("Goose egg ")
-
-  retry = look_at_shelf("r")
-  expect retry.contains("Duck egg 3 ") and retry.contains("hold 72,")
-  expect retry.contains("Best on this egg 0:25.00")
-}
-
-test "a goose that opens no pore hatches, and a later run shows its pores where they were" {
-  set_time_limit(120s)
-  run_as_written()
-  Env.arguments += ["--kind", "goose"]
-  _ = type_a_hatching(habits: Habits { opens_holes: false }, egg: goose(1))
-  Stdin.after(2m, "q")
-  expect main() == 0
-
-  in_play = maps.cells(look_at_shelf("s"), 2).filter((_, drawn) => drawn.starts_with("@"))
-  unrolled = maps.cells(look_at_shelf(), 14).filter((_, drawn) => drawn.starts_with("@"))
-  expect in_play.size == 4 and unrolled.keys() == in_play.keys()
-}
-
-test "the longest egg number fits, in play and on the shelf, with everything else" {
-  run_as_written()
-  number = "-9223372036854775808"
-  shelf.save("shelf", [players.hatchling(100m, :goose)])
-  shelf.save("shelf", [
-    shelf.Hatchling { ..players.hatchling(101m, :goose), seed: Int.min_value() },
-  ])
-  Env.arguments = ["--kind", "goose", "--seed", number, "--shelf", "shelf"]
-
-  in_play = look_at_shelf("s")
-  expect in_play.contains(" Goose egg {number} ") and in_play.contains(" Time 0:00.00")
-  expect in_play.contains(" Best goose 100:00.00    Best on this egg 101:00.00")
-
-  on_shelf = look_at_shelf()
-  expect on_shelf.contains("Goose egg {number}, no medal (bronze is under 60 s)  xx snapped")
-  expect on_shelf.lines()[23].trim()
-    == "←→ browse  b best  r retry  n new egg  1 hen  2 duck  3 goose  s back  q quit"
-}
-
 // Has the game use the old shelf, in a folder of its own, with these permissions.
 fn use_kept_shelf(file_mode: Int, folder_mode: Int) {
   io.make_folders("kept")
@@ -334,70 +168,6 @@ test "a read-only shelf starts the game, and isn't written, even in a read-only 
   changes = Fs.changes_tried
   expect look_at_shelf().contains("chick 3 of 3")
   expect Fs.files["kept/shelf"] == old_shelf.contents and Fs.changes_tried == changes
-}
-
-test "a file that isn't a shelf is named, with what to do about it" {
-  run_as_written()
-  default_shelf = "/data/out-of-the-egg/shelf"
-  Env.vars["XDG_DATA_HOME"] = "/data"
-  Env.arguments = each([], ["--shelf", default_shelf])
-  Fs.files[default_shelf] = copy "shopping list".bytes
-  message = refusal()
-  expect message.contains("{default_shelf}: can't read the shelf")
-  expect message.contains("aside") and message.contains("--shelf FILE")
-  expect Fs.files[default_shelf] == "shopping list"
-
-  io.rename(system.any_path(default_shelf), "aside")
-  expect look_at_shelf().contains("No chick has hatched yet.")
-}
-
-type Obstacle =
-  | damaged_file
-  | empty_file
-  | unreadable_file
-  | folder
-  | pipe
-  | link_to_itself
-  | link_into_nothing
-  | locked_folder
-  | file_for_folder
-  | full_disk
-
-fn put_obstacle(obstacle: Obstacle, folder: Path) {
-  path: Path = "{folder}/shelf"
-  io.make_folders(folder)
-  match obstacle {
-    :damaged_file => io.save(path, old_shelf.contents[1..])
-    :empty_file => io.save(path, [])
-    :unreadable_file => {
-      old_shelf.put(path)
-      file_details.chmod(path, 0o200)
-    }
-    :folder => io.make_folders(path)
-    :pipe => file_details.make_pipe(path, 0o644)
-    :link_to_itself => file_details.make_symlink("shelf", path)
-    :link_into_nothing => file_details.make_symlink("gone/shelf", path)
-    :locked_folder => file_details.chmod(folder, 0o555)
-    :file_for_folder => {
-      io.remove(folder)
-      io.save(folder, "shopping list")
-    }
-    :full_disk => Fs.free_bytes = 0
-  }
-}
-
-test "every refusal gives the shelf's whole path and a way to play, and changes nothing there" {
-  run_as_written()
-  data_home = each("/data", "/Ann's \"données\"", "/long".repeat(210))
-  path = "{data_home}/out-of-the-egg/shelf"
-  Env.vars["XDG_DATA_HOME"] = data_home
-  Env.arguments = each([], ["--shelf", path])
-  put_obstacle(each(Obstacle.all), system.any_path("{data_home}/out-of-the-egg"))
-  look = (io.stat_no_follow(system.any_path(path)) catch _ { none }, copy Fs.files)
-
-  message = refusal()
-  expect message.contains(path) and message.contains("--shelf FILE")
-  expect look == (io.stat_no_follow(system.any_path(path)) catch _ { none }, Fs.files)
 }
 
 test "a save brings back the chicks of a file that was removed, or replaced by an empty shelf" {

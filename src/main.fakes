@@ -18,6 +18,9 @@ with Env = FakeEnv { vars: Map(), arguments: ["--seed", "1", "--shelf", "shelf"]
 
 pub fn run_main() -> u8 { main() }
 
+// Runs the game on a state that the test has made.
+pub fn run_app(edit app: App) -> ui.Ending { run_on_screen("shelf", edit app) }
+
 // Runs main, and does this beside it after a second, when the game has read its shelf. Returns the
 // exit code.
 pub fn run_beside<E>(meanwhile: concurrent fn() fails E) -> u8 {

@@ -51,8 +51,8 @@ pub fn type_a_hatching(
 
 // Only what changes is sent to the terminal, so this replays the output without switching back to
 // the shell's screen.
-pub fn last_screen() -> Text {
-  var pane = tui.Pane.new(80, 24, 0)
+pub fn last_screen(columns: Size = 80, rows: Size = 24) -> Text {
+  var pane = tui.Pane.new(columns, rows, 0)
   _ = pane.push(Stdout.out.replace("\x1b[?1049l", ""))
   pane.frame(0).text()
 }

@@ -95,6 +95,15 @@ test "a file is refused if a goose has a hole that's in no pore, or another kind
   expect decode(bytes.encode(loose)) fails Unreadable {}
 }
 
+test "a save keeps both copies of a chick that's in the file twice" {
+  var loose =
+    bytes.try_decode<LooseShelf>(bytes.encode(shelf_of([hatchling(9s)]))) else panic("it's a shelf")
+  loose.hatchlings += copy loose.hatchlings
+  io.save("shelf", bytes.encode(loose))
+  save("shelf", [hatchling(9s), hatchling(8s)])
+  expect saved_times() == [9s, 9s, 8s]
+}
+
 test "a shelf that can't be opened isn't taken for an empty one" {
   save("shelf", [hatchling(30s)])
   Fs.denied = ["shelf"]

@@ -69,6 +69,13 @@ test "every chick can be seen, with its own egg, time and shell" {
   }
 }
 
+test "the names begin again after the 20th chick" {
+  hatchlings = List.filled_by(21, seed => { Hatchling { ..players.hatchling(9s), seed } })
+  for (position, expected) in [(0, "Pip"), (19, "Ziggy"), (20, "Pip")] {
+    expect screen(hatchlings, position).trim().starts_with("{expected} hatched in")
+  }
+}
+
 test "only the earliest of the quickest chicks has the star" {
   times = [30s, 20s, 20s, 25s]
   hatchlings = List.filled_by(4, seed => { Hatchling { ..players.hatchling(times[seed]), seed } })

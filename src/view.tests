@@ -68,6 +68,33 @@ test "the screen says how a peck or a push went" {
   expect player.press("p").contains("Too tired to push")
 }
 
+// The green is ticks 16 to 19.
+test "a peck's report and its crack go by how near the green it was" {
+  (ticks, report, hold) = each(
+    (12, "Off the beat. The crack runs 1 cell.", 91),
+    (13, "Close. The crack runs 2 cells.", 89),
+    (16, "On the beat! The crack runs 3 cells.", 86),
+    (19, "On the beat! The crack runs 3 cells.", 86),
+    (20, "Close. The crack runs 2 cells.", 88),
+    (21, "Off the beat. The crack runs 1 cell.", 92),
+  )
+
+  var player = Player {}
+  _ = player.wait(ticks)
+  screen = player.press(" ")
+  expect screen.contains(report) and screen.contains("hold {hold},")
+}
+
+test "a chick with no strength can't peck or turn, but can still aim" {
+  var player = Player {}
+  expect player.press("     ").contains("Strength {"░".repeat(24)}  0%\n")
+  expect player.press(" ").contains("Too tired to peck. Strength returns on each beat.")
+  expect player.press("\x1b[C").contains("Too tired to turn. Strength returns on each beat.")
+  expect player.app.game.beak == Spot { column: 18, row: 4 }
+  _ = player.press("\x1b[A")
+  expect player.app.game.beak == Spot { column: 18, row: 3 }
+}
+
 const held_back_advice = "Held back. Push when the beak is green."
 
 test "a push in the trough is held back, and starts the clock as aiming does" {
@@ -298,6 +325,22 @@ test "q goes by the size that the terminal has just become" {
   player.session.resize(after)
   _ = player.press("q")
   expect player.session.has_quit() == (after != (80, 24))
+}
+
+test "each screen is centered in a larger terminal" {
+  (size, left, top) = each(((120, 40), 20, 8), ((81, 25), 0, 0))
+  var player = player_with([5s])
+  snug = player.press(each("", "s"))
+  moved =
+    snug.lines().map(line => if line.is_empty() { "" } else { " ".repeat(left) + line }).join("\n")
+  player.session.resize(size)
+  expect player.press("").trim_end() == "\n".repeat(top) + moved
+}
+
+test "a terminal that's too small shows only how to go on" {
+  var player = Player { session: ui.Session.new((79, 24)) }
+  expect player.press("").trim()
+    == "Paused. The egg needs a terminal of 80 by 24, or press q to quit."
 }
 
 test "a screen of any size can be drawn, and q quits it" (columns: u8, rows: u8) {

@@ -7,7 +7,7 @@ import ../app { App }
 import ../main { last_screen, look_at_shelf, run_app, run_beside, run_main, type_a_hatching }
 import ../players { hen }
 import ../shelf
-import ../shelves { saved_times }
+import ../shelves { saved_chicks, saved_times }
 import ./obstacles { Obstacle, put_obstacle }
 
 with main
@@ -76,6 +76,50 @@ test "the second q saves every chick, if the damaged file has been moved aside" 
   old_shelf.put()
   exit_code = quit_twice(cut_shelf_short, () => io.rename("shelf", "aside"))
   expect exit_code == 0 and look_at_shelf().contains("chick 4 of 4")
+}
+
+test "a save doesn't make a folder that was removed, and the second q saves once it's back" {
+  run_as_written()
+  io.make_folders("kept")
+  old_shelf.put("kept/shelf")
+  hens = saved_chicks("kept/shelf")
+  Env.arguments = ["--seed", "1", "--shelf", "kept/shelf"]
+  exit_code = quit_twice(
+    () => io.remove_tree("kept"),
+    () => {
+      expect last_screen().contains("Not saved yet: no such file or folder")
+      expect not io.exists("kept")
+      io.make_folders("kept")
+    },
+  )
+
+  saved = saved_chicks("kept/shelf")
+  expect exit_code == 0 and saved.size == 4 and saved[..3] == hens and saved[3].time == 21300ms
+}
+
+test "the warning outlasts a resize, but another key takes it down, and the next q asks afresh" {
+  set_time_limit(120s)
+  run_as_written()
+  old_shelf.put()
+  _ = type_a_hatching()
+  for (at, key) in [(60s, "q"), (70s, "\x1b[D"), (80s, "q"), (90s, "q")] { Stdin.after(at, key) }
+  for (at, columns, rows) in [(62s, 40, 10), (64s, 100, 30)] {
+    Terminal.after(at, columns, rows)
+    Signals.after(at, :winch)
+  }
+
+  exit_code = run_beside(() => {
+    cut_shelf_short()
+    _ = tasks.sleep(54s)
+    for (selected, has_warning) in [(4, true), (3, false), (3, true)] {
+      _ = tasks.sleep(10s)
+      screen = last_screen(100, 30)
+      expect screen.contains("chick {selected} of 4") and screen.contains("Not saved yet")
+      expect screen.contains(quit_warning) == has_warning
+    }
+  })
+
+  expect exit_code == 1
 }
 
 test "Ctrl-C, a signal and q in too small a terminal end the game without asking" {

@@ -157,6 +157,20 @@ test "a file that was removed stays gone if no chick hatches" {
   expect run_beside(() => io.remove("shelf")) == 0 and io.list_names(".").is_empty()
 }
 
+test "a file that's removed after the last chick was saved stays gone" {
+  run_as_written()
+  old_shelf.put()
+  time = type_a_hatching()
+  Stdin.after(1m, "q")
+  exit_code = run_beside(() => {
+    _ = tasks.sleep(50s)
+    expect saved_times() == [15600ms, 16800ms, 18s, time]
+    io.remove("shelf")
+  })
+
+  expect exit_code == 0 and Log.lines.is_empty() and io.list_names(".").is_empty()
+}
+
 test "the chicks that were missing follow those that another copy has saved in a new file" {
   set_time_limit(120s)
   run_as_written()

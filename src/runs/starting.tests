@@ -13,6 +13,13 @@ test "it says so if there's no terminal" {
   expect run_main() == 1 and Log.lines.any(line => line.contains("can't use the terminal"))
 }
 
+test "a seed that isn't a number, or is too large, is refused, and no shelf is made" {
+  run_as_written()
+  Env.arguments = ["--seed", each("x", "9223372036854775808"), "--shelf", "shelf"]
+  expect run_main() == 2 and io.list_names(".").is_empty()
+  expect Log.lines.any(line => line.contains("--seed"))
+}
+
 test "the first egg is a hen's unless --kind names another" {
   run_as_written()
   if each(false, true) { Env.arguments += ["--kind", "hen"] }

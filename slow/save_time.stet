@@ -3,7 +3,7 @@
 // the program's path in PROGRAM.
 import io
 import tasks
-import ../src/shelf
+import ../src/shelf_file
 import ../test/clutch
 import ../test/running { Running }
 
@@ -30,9 +30,9 @@ fn hatch(edit game: Running) -> MonotonicTime {
   }
 }
 
-fn check_save(name: Str, expected_size: Size, mishap: fn() fails io.Error | shelf.Unreadable) {
+fn check_save(name: Str, expected_size: Size, mishap: fn() fails io.Error | shelf_file.Unreadable) {
   io.remove("shelf")
-  shelf.save("shelf", clutch.chicks(0, 20_000))
+  shelf_file.save("shelf", clutch.chicks(0, 20_000))
   var game = running.start("shelf")
   game.wait_for("Time 0:00.00")
   mishap()
@@ -47,7 +47,9 @@ fn check_save(name: Str, expected_size: Size, mishap: fn() fails io.Error | shel
   game.quit()
   Console.print("{name}: {time}")
   if time >= 1s { panic("a save over {name} took a second or more") }
-  if shelf.load("shelf").hatchlings.size != expected_size { panic("{name} has the wrong chicks") }
+  if shelf_file.load("shelf").hatchlings.size != expected_size {
+    panic("{name} has the wrong chicks")
+  }
 }
 
 fn main() {
@@ -55,6 +57,6 @@ fn main() {
   check_save("no file", 20_001, () => io.remove("shelf"))
   check_save("another shelf", 30_001, () => {
     io.remove("shelf")
-    shelf.save("shelf", clutch.chicks(10_000, 20_000).reversed())
+    shelf_file.save("shelf", clutch.chicks(10_000, 20_000).reversed())
   })
 }

@@ -2,7 +2,8 @@
 import ./egg { Egg }
 import ./game { Action, Game, tick_time }
 import ./portrait { Lift, max_lift }
-import ./shelf { Hatchling, SaveProblem, Shelf, adds_only, keeps, keeps_other_records }
+import ./shelf { Hatchling, Shelf, adds_only, keeps, keeps_other_records }
+import ./shelf_file { SaveProblem }
 import ./shell { has_not_healed }
 import ./ticker { Ticker }
 

@@ -13,6 +13,7 @@ import ./app { App }
 import ./egg { Egg, Kind }
 import ./refusal { Refusal }
 import ./shelf
+import ./shelf_file
 import ./view
 
 // Peck, turn and push your way out of an egg.
@@ -31,20 +32,20 @@ const time_to_stop = 5s
 
 // A chick waits to be saved until a save of the whole shelf has succeeded.
 claim never uses App.mark_saved except [save_new_shells]
-claim never uses shelf.save except [save_new_shells]
+claim never uses shelf_file.save except [save_new_shells]
 
 // No other key or screen can quit without the warning.
 claim never uses ui.quit except [view.quit_or_warn]
 
 // The game starts only once it has read a shelf's file at the path where it will save.
-claim before run_on_screen(path, _) { shelf.open(path) returned _ }
+claim before run_on_screen(path, _) { shelf_file.open(path) returned _ }
 
 claim never uses files except [
   files.read,
   io.make_folders,
-  shelf.make_if_missing,
-  shelf.is_read_only,
-  shelf.save,
+  shelf_file.make_if_missing,
+  shelf_file.is_read_only,
+  shelf_file.save,
 ]
 
 fn shelf_path(options: Options) -> Path {
@@ -62,22 +63,22 @@ fn shelf_path(options: Options) -> Path {
 
 fn save_new_shells(path: Path, edit app: App) {
   claim app.has_unsaved == (app.save_problem is not none)
-  claim before shelf.save(saved_at, shown) {
+  claim before shelf_file.save(saved_at, shown) {
     old app.has_unsaved and saved_at == path and shown == old app.shelf.hatchlings
   }
 
   // A chick counts as saved only once a save has made a file with every chick that the game shows.
   claim before App.mark_saved(current) {
-    shelf.save returned _ and any shelf.with_added returned contents {
+    shelf_file.save returned _ and any shelf_file.with_added returned contents {
       bytes.try_decode<shelf.Shelf>(contents) is some(saved)
         and every hatchling in current.shelf.hatchlings { saved.hatchlings.has(hatchling) }
     }
   }
 
   if not app.has_unsaved { return }
-  shelf.save(path, app.shelf.hatchlings) catch e {
+  shelf_file.save(path, app.shelf.hatchlings) catch e {
     app.mark_save_failed(match e {
-      shelf.Unreadable(_) => :damaged
+      shelf_file.Unreadable(_) => :damaged
       io.Error(error) => :cannot_write(error.reason)
     })
 
@@ -128,10 +129,10 @@ fn main() -> u8 {
     return io.report(1, "out-of-the-egg: there's nowhere to keep the shelf: {e}")
   }
 
-  earlier = shelf.open(path) catch e { return io.report(1, "out-of-the-egg: {e}") }
+  earlier = shelf_file.open(path) catch e { return io.report(1, "out-of-the-egg: {e}") }
 
   first_egg = Egg { kind: options.kind, seed: options.seed else view.random_seed() }
-  var app = App.new(first_egg, earlier, shelf.is_read_only(path))
+  var app = App.new(first_egg, earlier, shelf_file.is_read_only(path))
   exit_code = exit_code_for(run_on_screen(path, edit app)) catch e {
     io.report(1, "out-of-the-egg: can't use the terminal: {e}")
   }

@@ -1,8 +1,7 @@
 // The tests of whole runs are in runs/.
-import tasks
 import ./grid
-import ./players { Habits, goose, hen }
-import ./shelves { saved_chicks, saved_times, shelf_of }
+import ./players { hen }
+import ./shelves { saved_chicks, shelf_of }
 
 with main
 

@@ -5,6 +5,7 @@ import ./grid { Spot }
 import ./maps
 import ./players { Habits, goose, hen }
 import ./shelf { Shelf }
+import ./shelf_file
 import ./shelves { shelf_of }
 
 fn screen(hatchlings: [Hatchling], selected: Int) -> Text {
@@ -137,7 +138,7 @@ test "every reason for a failed save fits on the screen, above the warning about
   players.hatch_in(edit app)
   app.warn_of_quitting(Clock.monotonic())
   app.show_warning()
-  problems = system.FsError.all.map(reason => shelf.SaveProblem.cannot_write(reason))
+  problems = system.FsError.all.map(reason => shelf_file.SaveProblem.cannot_write(reason))
   for problem in problems + [:damaged] {
     var frame = Frame.new((80, 24))
     app.mark_save_failed(problem)

@@ -1,5 +1,6 @@
 // Makes shelves for tests, and reads saved ones back.
 import ./shelf { Hatchling, Shelf }
+import ./shelf_file
 
 pub fn shelf_of(hatchlings: [Hatchling]) -> Shelf {
   var made = Shelf.new()
@@ -7,7 +8,7 @@ pub fn shelf_of(hatchlings: [Hatchling]) -> Shelf {
   made
 }
 
-pub fn saved_chicks(path: Path = "shelf") -> List<Hatchling> { shelf.load(path).hatchlings }
+pub fn saved_chicks(path: Path = "shelf") -> List<Hatchling> { shelf_file.load(path).hatchlings }
 
 pub fn saved_times(path: Path = "shelf") -> List<Duration> {
   saved_chicks(path).map(hatchling => hatchling.time)

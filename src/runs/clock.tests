@@ -1,12 +1,12 @@
 // The clock in whole runs, where keys, resizing and signals come at their own times.
 import ../main { last_screen, run_main }
-import ../shelf
+import ../shelf_file
 
 with main
 
 // Making a shelf takes a few milliseconds, which would delay the key, so that's done beforehand.
 fn start_clock_at_5ms() {
-  shelf.make_if_missing("shelf")
+  shelf_file.make_if_missing("shelf")
   Stdin.after(5ms, "k")
 }
 
@@ -24,7 +24,7 @@ test "opening the shelf every 20 ms doesn't stop the clock between times" {
 test "a key every 30 ms doesn't slow or hurry the clock" {
   set_time_limit(120s)
   run_as_written()
-  shelf.make_if_missing("shelf")
+  shelf_file.make_if_missing("shelf")
   key = each("\x1b[A", "\x1b[B", "\x1b[D", "\x1b[C", " ", "\r")
   for count in 0..=100 { Stdin.after(105ms + 30ms * count, key) }
   Stdin.after(3106ms, "q")

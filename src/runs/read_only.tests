@@ -6,7 +6,7 @@ import tasks
 import /test/old_shelf
 import ../main { last_screen, look_at_shelf, run_beside, type_a_hatching }
 import ../players
-import ../shelf
+import ../shelf_file
 import ../shelves { saved_times }
 
 with main
@@ -86,7 +86,7 @@ test "whatever its modes, a shelf is called read-only just if a save is denied, 
   if is_warned { expect io.stat("kept") == folder }
 
   var is_denied = false
-  shelf.save(system.any_path(path), [
+  shelf_file.save(system.any_path(path), [
     players.hatchling(9s),
   ]) catch io.Error { reason: :denied, .. } {
     is_denied = true

@@ -4,6 +4,7 @@ import ../main { last_screen, look_at_shelf, run_main, type_a_hatching }
 import ../maps
 import ../players { Habits, goose }
 import ../shelf
+import ../shelf_file
 
 with main
 
@@ -49,13 +50,13 @@ test "a duck takes the ducks' record and leaves the hens', and a tie doesn't tak
   run_as_written()
   old_shelf.put()
   first = shelf.Hatchling { ..players.hatchling(25s, :duck), seed: 3 }
-  shelf.save("shelf", [first])
+  shelf_file.save("shelf", [first])
   four = look_at_shelf()
   expect four.contains("Bean hatched in 0:25.00, the best time!") and four.contains("chick 4 of 4")
   expect four.contains("Duck egg 3, bronze (silver is under 25 s)")
   expect four.contains("Pip 0:15.60*") and four.contains("Bean 0:25.00*")
 
-  shelf.save("shelf", [shelf.Hatchling { ..first, hatched_at: first.hatched_at + 1m }])
+  shelf_file.save("shelf", [shelf.Hatchling { ..first, hatched_at: first.hatched_at + 1m }])
   Env.arguments = ["--kind", "goose", "--shelf", "shelf"]
   five = look_at_shelf()
   expect five.contains("chick 5 of 5") and five.contains("Olive 0:25.00") and five.count("*") == 2
@@ -83,8 +84,8 @@ test "a goose that opens no pore hatches, and a later run shows its pores where 
 test "the longest egg number fits, in play and on the shelf, with everything else" {
   run_as_written()
   number = "-9223372036854775808"
-  shelf.save("shelf", [players.hatchling(100m, :goose)])
-  shelf.save("shelf", [
+  shelf_file.save("shelf", [players.hatchling(100m, :goose)])
+  shelf_file.save("shelf", [
     shelf.Hatchling { ..players.hatchling(101m, :goose), seed: Int.min_value() },
   ])
   Env.arguments = ["--kind", "goose", "--seed", number, "--shelf", "shelf"]

@@ -5,7 +5,7 @@ import system
 import /test/old_shelf
 import ../main { last_screen, look_at_shelf, run_main }
 import ../players
-import ../shelf
+import ../shelf_file
 import ./obstacles { Obstacle, put_obstacle }
 
 with main
@@ -108,7 +108,7 @@ test "wherever a new shelf is put, the game starts just if a chick can be saved 
   Stdin.after(10ms, "q")
   has_started = run_main() == 0
   var is_saved = true
-  shelf.save(system.any_path(path), [players.hatchling(9s)]) catch _ { is_saved = false }
+  shelf_file.save(system.any_path(path), [players.hatchling(9s)]) catch _ { is_saved = false }
   expect has_started == is_saved
   expect not io.exists("gone") and not io.exists("open/gone")
 }

@@ -5,7 +5,7 @@ import /test/old_shelf
 import ../egg { Egg, Kind }
 import ../main { last_screen, look_at_shelf, run_beside, run_main, type_a_hatching }
 import ../players { Habits, goose, hen }
-import ../shelf
+import ../shelf_file
 import ../shelves { saved_chicks, saved_times }
 
 with main
@@ -19,7 +19,7 @@ fn type_two_hatchings() -> (Duration, Duration) {
 
 test "a chick is saved after the earlier ones, with the time that it took" {
   run_as_written()
-  shelf.save("shelf", [players.hatchling(90s)])
+  shelf_file.save("shelf", [players.hatchling(90s)])
   time = type_a_hatching()
   Stdin.after(1m, "q")
   expect run_main() == 0 and saved_times() == [90s, time]
@@ -71,7 +71,7 @@ test "two chicks that hatch in just the same way are both kept" {
 
 test "a save that fails is shown, and tried again at the end" {
   run_as_written()
-  shelf.make_if_missing("shelf")
+  shelf_file.make_if_missing("shelf")
   time = type_a_hatching()
   Stdin.after(1m, "q")
   exit_code = run_beside(() => {
@@ -87,7 +87,7 @@ test "a save that fails is tried again at the next hatching" {
   set_time_limit(120s)
   run_as_written()
   (first, second) = type_two_hatchings()
-  shelf.make_if_missing("shelf")
+  shelf_file.make_if_missing("shelf")
   Fs.free_bytes = 0
   Stdin.after(3m, "q")
   exit_code = run_beside(() => {
@@ -111,7 +111,7 @@ test "all the chicks whose saves failed are saved at the end, however it comes" 
   if departure is :ctrl_c { Stdin.after(150s, "\x03") }
   if departure is :signal { Signals.after(150s, each(:hup, :term)) }
 
-  shelf.make_if_missing("shelf")
+  shelf_file.make_if_missing("shelf")
   Fs.free_bytes = 0
   Stdin.after(3m, "q")
   _ = run_beside(() => {
@@ -128,7 +128,7 @@ test "a chick that another copy saves during the game is kept" {
   run_as_written()
   time = type_a_hatching()
   Stdin.after(3m, "q")
-  exit_code = run_beside(() => shelf.save("shelf", [players.hatchling(90s)]))
+  exit_code = run_beside(() => shelf_file.save("shelf", [players.hatchling(90s)]))
   expect exit_code == 0 and saved_times() == [90s, time]
 }
 
@@ -142,7 +142,7 @@ test "a save brings back the chicks of a file that was removed, or replaced by a
   Stdin.after(1m, "q")
   exit_code = run_beside(() => {
     io.remove("shelf")
-    if is_replaced { _ = shelf.open("shelf") }
+    if is_replaced { _ = shelf_file.open("shelf") }
   })
 
   expect exit_code == 0 and saved_times() == [15600ms, 16800ms, 18s, time]
@@ -183,7 +183,7 @@ test "the chicks that were missing follow those that another copy has saved in a
   Stdin.after(3m, "q")
   exit_code = run_beside(() => {
     io.remove("shelf")
-    shelf.save("shelf", [players.hatchling(90s, :goose)])
+    shelf_file.save("shelf", [players.hatchling(90s, :goose)])
     _ = tasks.sleep(first + 1s)
     expect saved_times() == [90s, 15600ms, 16800ms, 18s, first]
   })

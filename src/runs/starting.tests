@@ -3,7 +3,7 @@ import file_details
 import io
 import ../main { last_screen, look_at_shelf, run_main, type_a_hatching }
 import ../players
-import ../shelf
+import ../shelf_file
 import ../shelves { saved_times }
 
 with main
@@ -66,7 +66,7 @@ test "every earlier chick is loaded, from under XDG_DATA_HOME if that's set" {
   Env.vars = Map.of_pairs([("HOME", "/home/ann"), ("XDG_DATA_HOME", "/data")])
   io.make_folders("/data/out-of-the-egg")
   for time in [7s, 8s, 9s] {
-    shelf.save("/data/out-of-the-egg/shelf", [players.hatchling(time)])
+    shelf_file.save("/data/out-of-the-egg/shelf", [players.hatchling(time)])
   }
 
   Stdin.after(1s, "s")
@@ -89,7 +89,7 @@ test "a new shelf has no chicks, and then keeps the first, even through a link t
 
 test "a chick that another copy saves just after this one has found no file is kept" {
   run_as_written()
-  shelf.save("shelf", [players.hatchling(90s)])
+  shelf_file.save("shelf", [players.hatchling(90s)])
   Disk.open.answer_next(:failed(:missing))
   expect look_at_shelf().contains("chick 1 of 1") and saved_times() == [90s]
 }

@@ -1,8 +1,9 @@
 // The state of the interface, and what the player can do to it.
 import ./egg { Egg }
 import ./game { Action, Game, tick_time }
+import ./hatchling { Hatchling }
 import ./portrait { Lift, max_lift }
-import ./shelf { Hatchling, Shelf, adds_only, keeps, keeps_other_records }
+import ./shelf { Shelf, adds_only, keeps, keeps_other_records }
 import ./shelf_file { SaveProblem }
 import ./shell { has_not_healed }
 import ./ticker { Ticker }

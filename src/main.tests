@@ -1,12 +1,13 @@
 // The tests of whole runs are in runs/.
 import ./grid
+import ./hatchling { Hatchling }
 import ./players { hen }
 import ./shelves { saved_chicks, shelf_of }
 
 with main
 
 // These differ from the first in just one thing, so a shortcut in telling chicks apart loses one.
-fn similar_chicks() -> List<shelf.Hatchling> {
+fn similar_chicks() -> List<Hatchling> {
   plain = players.hatchling(9s)
   var dented = copy plain
   _ = dented.shell.cut(grid.Spot { column: 35, row: 8 }, 1)
@@ -15,8 +16,8 @@ fn similar_chicks() -> List<shelf.Hatchling> {
     dented,
     players.hatchling(8s),
     players.hatchling(9s, :duck),
-    shelf.Hatchling { ..plain, seed: 1 },
-    shelf.Hatchling { ..plain, hatched_at: plain.hatched_at + 1ms },
+    Hatchling { ..plain, seed: 1 },
+    Hatchling { ..plain, hatched_at: plain.hatched_at + 1ms },
   ]
 }
 

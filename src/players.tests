@@ -3,7 +3,7 @@ import ./app { App }
 import ./egg { Egg, Kind }
 import ./game { Action, Game }
 import ./grid { Row, Spot }
-import ./shelf { Hatchling }
+import ./hatchling { Hatchling }
 import ./shell { Shell }
 
 pub fn hen(seed: Int) -> Egg { Egg { kind: :hen, seed } }

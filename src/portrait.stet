@@ -3,8 +3,8 @@ import math { tau }
 import extra/tui { Frame }
 import ./egg { Egg, Kind }
 import ./grid { Column, Row, Spot, columns }
+import ./hatchling { Hatchling }
 import ./paint { Rgb, ink, rgb }
-import ./shelf { Hatchling }
 import ./shell { Shell }
 
 const egg_height = 16

@@ -3,8 +3,10 @@ import bytes
 import file_details
 import io
 import system { FsError }
+import ./hatchling { Hatchling }
+import ./merge { merges }
 import ./refusal { Problem, Refusal }
-import ./shelf { Hatchling, Shelf, merges }
+import ./shelf { Shelf }
 
 pub data Unreadable {}
 
@@ -140,6 +142,6 @@ spec fn is_saved_over(contents: [u8]?, shown: [Hatchling], written: [u8]) -> Boo
 
 fn with_added(contents: [u8]?, shown: [Hatchling]) -> List<u8> {
   var shelf = decode(contents)
-  shelf.add_all(shown)
+  shelf.merge(shown)
   bytes.encode(shelf)
 }

@@ -2,11 +2,11 @@
 import extra/tui { Frame }
 import ./app { App }
 import ./egg { Kind }
+import ./hatchling { Hatchling }
 import ./medal { Medal }
 import ./paint { cream, ink, muted }
 import ./portrait
 import ./ring
-import ./shelf { Hatchling }
 import ./shell_map
 
 const slots = 5

@@ -1,5 +1,6 @@
 // Makes shelves for tests, and reads saved ones back.
-import ./shelf { Hatchling, Shelf }
+import ./hatchling { Hatchling }
+import ./shelf { Shelf }
 import ./shelf_file
 
 pub fn shelf_of(hatchlings: [Hatchling]) -> Shelf {

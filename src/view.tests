@@ -1,8 +1,8 @@
 // A Session runs the view with no terminal.
 import ./egg { Kind }
 import ./grid { Spot }
+import ./hatchling { Hatchling }
 import ./players { Habits, duck, hen }
-import ./shelf { Hatchling }
 import ./shelves { shelf_of }
 
 type Player {

@@ -1,6 +1,7 @@
 // Makes the chicks for a large shelf.
 import bytes
-import ../src/shelf { Hatchling, Shelf }
+import ../src/hatchling { Hatchling }
+import ../src/shelf { Shelf }
 import ./old_shelf
 
 // These differ only in when they hatched. Two calls share the chicks whose numbers overlap.

@@ -1,9 +1,9 @@
 // The chicks, records and medals that a run shows from a saved shelf.
 import /test/old_shelf
+import ../hatchling { Hatchling }
 import ../main { last_screen, look_at_shelf, run_main, type_a_hatching }
 import ../maps
 import ../players { Habits, goose }
-import ../shelf
 import ../shelf_file
 
 with main
@@ -49,14 +49,14 @@ test "the chicks of a file from before there were kinds have medals" {
 test "a duck takes the ducks' record and leaves the hens', and a tie doesn't take it away" {
   run_as_written()
   old_shelf.put()
-  first = shelf.Hatchling { ..players.hatchling(25s, :duck), seed: 3 }
+  first = Hatchling { ..players.hatchling(25s, :duck), seed: 3 }
   shelf_file.save("shelf", [first])
   four = look_at_shelf()
   expect four.contains("Bean hatched in 0:25.00, the best time!") and four.contains("chick 4 of 4")
   expect four.contains("Duck egg 3, bronze (silver is under 25 s)")
   expect four.contains("Pip 0:15.60*") and four.contains("Bean 0:25.00*")
 
-  shelf_file.save("shelf", [shelf.Hatchling { ..first, hatched_at: first.hatched_at + 1m }])
+  shelf_file.save("shelf", [Hatchling { ..first, hatched_at: first.hatched_at + 1m }])
   Env.arguments = ["--kind", "goose", "--shelf", "shelf"]
   five = look_at_shelf()
   expect five.contains("chick 5 of 5") and five.contains("Olive 0:25.00") and five.count("*") == 2
@@ -85,9 +85,7 @@ test "the longest egg number fits, in play and on the shelf, with everything els
   run_as_written()
   number = "-9223372036854775808"
   shelf_file.save("shelf", [players.hatchling(100m, :goose)])
-  shelf_file.save("shelf", [
-    shelf.Hatchling { ..players.hatchling(101m, :goose), seed: Int.min_value() },
-  ])
+  shelf_file.save("shelf", [Hatchling { ..players.hatchling(101m, :goose), seed: Int.min_value() }])
   Env.arguments = ["--kind", "goose", "--seed", number, "--shelf", "shelf"]
 
   in_play = look_at_shelf("s")

@@ -3,6 +3,7 @@
 // the program's path in PROGRAM.
 import io
 import tasks
+import ../src/file_problem { FileProblem }
 import ../src/shelf_file
 import ../test/clutch
 import ../test/running { Running }
@@ -30,7 +31,7 @@ fn hatch(edit game: Running) -> MonotonicTime {
   }
 }
 
-fn check_save(name: Str, expected_size: Size, mishap: fn() fails io.Error | shelf_file.Unreadable) {
+fn check_save(name: Str, expected_size: Size, mishap: fn() fails io.Error | FileProblem) {
   io.remove("shelf")
   shelf_file.save("shelf", clutch.chicks(0, 20_000))
   var game = running.start("shelf")

@@ -1,10 +1,10 @@
 // The state of the interface, and what the player can do to it.
 import ./egg { Egg }
+import ./file_problem { FileProblem }
 import ./game { Action, Game, tick_time }
 import ./hatchling { Hatchling }
 import ./portrait { Lift, max_lift }
 import ./shelf { Shelf, adds_only, keeps, keeps_other_records }
-import ./shelf_file { SaveProblem }
 import ./shell { has_not_healed }
 import ./ticker { Ticker }
 
@@ -24,7 +24,7 @@ pub type App {
   pub readonly lift: Lift = 0,
   // Whether a chick has hatched since the shelf was last saved, and why the last save failed.
   pub readonly has_unsaved: Bool = false,
-  pub readonly save_problem: SaveProblem? = none,
+  pub readonly save_problem: FileProblem? = none,
   // The shelf was read-only at the start, and no save has succeeded since.
   pub readonly is_read_only: Bool,
   pub readonly quit_warning: QuitWarning = :off,
@@ -92,7 +92,7 @@ pub fn App.mark_saved(edit self) {
   (@has_unsaved, @save_problem, @is_read_only, @quit_warning) = (false, none, false, :off)
 }
 
-pub fn App.mark_save_failed(edit self, problem: SaveProblem) {
+pub fn App.mark_save_failed(edit self, problem: FileProblem) {
   proved require @has_unsaved
 
   @save_problem = problem

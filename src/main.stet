@@ -69,19 +69,15 @@ fn save_new_shells(path: Path, edit app: App) {
 
   // A chick counts as saved only once a save has made a file with every chick that the game shows.
   claim before App.mark_saved(current) {
-    shelf_file.save returned _ and any shelf_file.with_added returned contents {
+    shelf_file.save returned _ and any shelf_file.merged_contents returned contents {
       bytes.try_decode<shelf.Shelf>(contents) is some(saved)
         and every hatchling in current.shelf.hatchlings { saved.hatchlings.has(hatchling) }
     }
   }
 
   if not app.has_unsaved { return }
-  shelf_file.save(path, app.shelf.hatchlings) catch e {
-    app.mark_save_failed(match e {
-      shelf_file.Unreadable(_) => :damaged
-      io.Error(error) => :cannot_write(error.reason)
-    })
-
+  shelf_file.save(path, app.shelf.hatchlings) catch problem {
+    app.mark_save_failed(problem)
     return
   }
 

@@ -1,12 +1,12 @@
 // Why the game won't start on a shelf, and how the player is told.
 import system { FsError }
+import ./file_problem { FileProblem }
 
 pub data Refusal { path: Path, problem: Problem }
 
 pub type Problem =
-  | damaged
+  | cannot_read(FileProblem)
   | denied_link(target: Text)
-  | cannot_read(FsError)
   | cannot_make(FsError)
   | cannot_make_target(target: Text)
   | cannot_make_folder(FsError)
@@ -20,10 +20,9 @@ pub Refusal is Shown {
 
 fn describe(problem: Problem) -> LogLine {
   match problem {
-    :damaged => "can't read the shelf: its file is damaged, or holds something else"
-    :denied_link(target) => "can't read the shelf: it's a link to {target}, and access is denied"
-    :cannot_read(:not_file) => "can't read the shelf: it isn't an ordinary file"
+    :cannot_read(:io_error(:not_file)) => "can't read the shelf: it isn't an ordinary file"
     :cannot_read(reason) => "can't read the shelf: {reason}"
+    :denied_link(target) => "can't read the shelf: it's a link to {target}, and access is denied"
     :cannot_make(:missing) => "can't make the shelf: its folder doesn't exist"
     :cannot_make(:invalid) => "can't make the shelf: a file can't have that name"
     :cannot_make(reason) => "can't make the shelf: {reason}"
@@ -33,8 +32,11 @@ fn describe(problem: Problem) -> LogLine {
   }
 }
 
-table advise(problem: Problem) -> LogLine {
-  :damaged        => "Move it aside to start an empty shelf, or choose another with --shelf FILE."
-  :denied_link(_) => "Links can't leave the data folder, so name the file with --shelf FILE."
-  else            => "Choose another with --shelf FILE."
+fn advise(problem: Problem) -> LogLine {
+  match problem {
+    :cannot_read(:damaged) =>
+      "Move it aside to start an empty shelf, or choose another with --shelf FILE."
+    :denied_link(_) => "Links can't leave the data folder, so name the file with --shelf FILE."
+    else => "Choose another with --shelf FILE."
+  }
 }

@@ -2,50 +2,34 @@
 import bytes
 import file_details
 import io
-import system { FsError }
+import ./file_problem { FileProblem }
 import ./hatchling { Hatchling }
 import ./merge { merges }
-import ./refusal { Problem, Refusal }
+import ./refusal { Refusal }
 import ./shelf { Shelf }
-
-pub data Unreadable {}
-
-pub Unreadable is Shown {
-  fn text(self) -> LogLine { "its file is damaged, or holds something else" }
-}
-
-// Why a save failed. It leaves out the path, so that it always fits on the screen.
-pub type SaveProblem = damaged | cannot_write(FsError)
-
-pub SaveProblem is Shown {
-  fn text(self) -> LogLine {
-    match self {
-      :damaged => "{Unreadable {}}"
-      :cannot_write(reason) => "{reason}"
-    }
-  }
-}
 
 // `contents` is none if there's no file yet.
 fn decode(contents: [u8]?) -> Shelf {
-  bytes.try_decode<Shelf>(contents else return Shelf.new()) else fail Unreadable {}
+  bytes.try_decode<Shelf>(contents else return Shelf.new()) else fail FileProblem.damaged
 }
 
 // Anything but an ordinary file is refused, since a pipe or a device could be read forever.
-pub fn load(path: Path) -> Shelf {
+pub fn load(path: Path) -> Shelf fails FileProblem {
   claim if succeeds { file_details.open_regular_file(path) returned _ }
   claim if succeeds {
     any io.File.read_all returned contents { bytes.try_decode<Shelf>(contents) == result }
   }
 
-  decode(file_details.open_regular_file(path).read_all())
+  decode(file_details.open_regular_file(path).read_all()) catch io.Error(error) {
+    fail FileProblem.io_error(error.reason)
+  }
 }
 
 // Reads the shelf, and first makes an empty one if there's none, which shows that it can be kept.
 pub fn open(path: Path) -> Shelf fails Refusal {
   claim if succeeds { load(path) returned result }
 
-  load_or_refuse(path) catch Refusal { problem: :cannot_read(:missing), .. } {
+  load_or_refuse(path) catch Refusal { problem: :cannot_read(:io_error(:missing)), .. } {
     make_if_missing(path) catch e {
       // A link into a missing folder fails with :denied, which would mislead.
       if e.reason is :denied and link_target(path) is some(target) {
@@ -62,15 +46,12 @@ pub fn open(path: Path) -> Shelf fails Refusal {
 fn load_or_refuse(path: Path) -> Shelf {
   claim if succeeds { load(path) returned result }
 
-  load(path) catch e {
-    problem: Problem = match e {
-      Unreadable(_) => :damaged
-      io.Error(error) if error.reason is :denied and link_target(path) is some(target) =>
-        :denied_link(target)
-      io.Error(error) => :cannot_read(error.reason)
+  load(path) catch problem {
+    if problem is :io_error(:denied) and link_target(path) is some(target) {
+      fail Refusal { path, problem: :denied_link(target) }
     }
 
-    fail Refusal { path, problem }
+    fail Refusal { path, problem: :cannot_read(problem) }
   }
 }
 
@@ -118,7 +99,7 @@ pub fn is_read_only(path: Path) -> Bool {
 
 // Adds whichever of these chicks the file lacks. Since the game read it, another copy may have
 // added to it, or it may have been removed or replaced.
-pub fn save(path: Path, shown: [Hatchling]) {
+pub fn save(path: Path, shown: [Hatchling]) fails FileProblem {
   claim if succeeds { io.update(path, _, _, _) returned _ }
   claim never uses files except [io.update]
 
@@ -126,8 +107,10 @@ pub fn save(path: Path, shown: [Hatchling]) {
     claim if succeeds { is_saved_over(contents, shown, result) }
     claim fails == (contents is some(saved) and bytes.try_decode<Shelf>(saved) is none)
 
-    with_added(contents, shown)
-  })
+    merged_contents(contents, shown)
+  }) catch io.Error(error) {
+    fail FileProblem.io_error(error.reason)
+  }
 }
 
 spec fn is_saved_over(contents: [u8]?, shown: [Hatchling], written: [u8]) -> Bool {
@@ -140,7 +123,7 @@ spec fn is_saved_over(contents: [u8]?, shown: [Hatchling], written: [u8]) -> Boo
     }
 }
 
-fn with_added(contents: [u8]?, shown: [Hatchling]) -> List<u8> {
+fn merged_contents(contents: [u8]?, shown: [Hatchling]) -> List<u8> {
   var shelf = decode(contents)
   shelf.merge(shown)
   bytes.encode(shelf)

@@ -28,15 +28,15 @@ test "a chick that's saved twice is on the shelf once" {
 
 test "a file that isn't a shelf is left alone" {
   Fs.files["shelf"] = copy "shopping list".bytes
-  expect open("shelf") fails Refusal { problem: :damaged, .. }
-  expect save("shelf", [hatchling(9s)]) fails Unreadable {}
+  expect open("shelf") fails Refusal { problem: :cannot_read(:damaged), .. }
+  expect save("shelf", [hatchling(9s)]) fails FileProblem.damaged
   expect Fs.files["shelf"] == "shopping list"
 }
 
 test "a file that's cut short isn't taken for a shelf with fewer chicks" {
   for time in [30s, 20s] { save("shelf", [hatchling(time)]) }
   whole = io.read("shelf")
-  for size in 0..whole.size { expect decode(whole[..size]) fails Unreadable {} }
+  for size in 0..whole.size { expect decode(whole[..size]) fails FileProblem.damaged }
 }
 
 // These are saved as a Shelf is, but none of its rules hold for them.
@@ -70,7 +70,7 @@ test "a file is refused if a goose has a hole that's in no pore, or another kind
     else => damaged.kind = :hen
   }
 
-  expect decode(bytes.encode(loose)) fails Unreadable {}
+  expect decode(bytes.encode(loose)) fails FileProblem.damaged
 }
 
 test "a save keeps both copies of a chick that's in the file twice" {
@@ -85,7 +85,7 @@ test "a save keeps both copies of a chick that's in the file twice" {
 test "a shelf that can't be opened isn't taken for an empty one" {
   save("shelf", [hatchling(30s)])
   Fs.denied = ["shelf"]
-  expect open("shelf") fails Refusal { problem: :cannot_read(:denied), .. }
+  expect open("shelf") fails Refusal { problem: :cannot_read(:io_error(:denied)), .. }
 }
 
 test "whichever call fails, a save loses no chick, and it succeeds only if the new one is safe" {

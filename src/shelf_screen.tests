@@ -1,11 +1,11 @@
 import system
 import ./egg { Kind }
+import ./file_problem { FileProblem }
 import ./game { Game }
 import ./grid { Spot }
 import ./maps
 import ./players { Habits, goose, hen }
 import ./shelf { Shelf }
-import ./shelf_file
 import ./shelves { shelf_of }
 
 fn screen(hatchlings: [Hatchling], selected: Int) -> Text {
@@ -138,7 +138,7 @@ test "every reason for a failed save fits on the screen, above the warning about
   players.hatch_in(edit app)
   app.warn_of_quitting(Clock.monotonic())
   app.show_warning()
-  problems = system.FsError.all.map(reason => shelf_file.SaveProblem.cannot_write(reason))
+  problems = system.FsError.all.map(reason => FileProblem.io_error(reason))
   for problem in problems + [:damaged] {
     var frame = Frame.new((80, 24))
     app.mark_save_failed(problem)

@@ -86,9 +86,7 @@ test "whatever its modes, a shelf is called read-only just if a save is denied, 
   if is_warned { expect io.stat("kept") == folder }
 
   var is_denied = false
-  shelf_file.save(system.any_path(path), [
-    players.hatchling(9s),
-  ]) catch io.Error { reason: :denied, .. } {
+  shelf_file.save(system.any_path(path), [players.hatchling(9s)]) catch :io_error(:denied) {
     is_denied = true
   }
 

@@ -4,13 +4,10 @@ import ./file_problem { FileProblem }
 import ./game { Action, Game, tick_time }
 import ./hatchling { Hatchling }
 import ./portrait { Lift, max_lift }
+import ./saving { QuitWarning, Saving }
 import ./shelf { Shelf, adds_only, keeps, keeps_other_records }
 import ./shell { has_not_healed }
 import ./ticker { Ticker }
-
-// The warning that q would lose a chick. It's only `due` for a moment after the save has failed,
-// while the keys that were typed meanwhile are read, so that none of those can answer it.
-pub type QuitWarning = off | due(since: MonotonicTime) | shown
 
 pub type App {
   pub readonly game: Game,
@@ -22,23 +19,19 @@ pub type App {
   pub readonly selected: Size = 0,
   // How far the selected chick has raised its cap.
   pub readonly lift: Lift = 0,
-  // Whether a chick has hatched since the shelf was last saved, and why the last save failed.
-  pub readonly has_unsaved: Bool = false,
-  pub readonly save_problem: FileProblem? = none,
-  // The shelf was read-only at the start, and no save has succeeded since.
-  pub readonly is_read_only: Bool,
-  pub readonly quit_warning: QuitWarning = :off,
+  pub readonly saving: Saving,
 }
   // Keys can't reach an egg whose chick is out, and a shell is selected if there are any.
   claim @shows_shelf or @game.stage != :hatched
   claim @selected == 0 or @selected < @shelf.hatchlings.size
-  // The warning is on the shelf's screen, and is only about a chick that's unsaved.
-  claim @quit_warning == :off or (@shows_shelf and @has_unsaved)
-  claim @save_problem is none or @has_unsaved
+  // The warning about quitting is on the shelf's screen.
+  claim @saving.quit_warning() == :off or @shows_shelf
   claim every method { keeps(old @shelf, @shelf) }
   claim every method except [act] { @shelf.hatchlings == old @shelf.hatchlings }
-  claim every method except [act, mark_saved] { @has_unsaved == old @has_unsaved }
-  claim every method except [mark_saved] { @is_read_only == old @is_read_only }
+  claim every method except [act, mark_saved] {
+    @saving.has_unsaved() == (old @saving).has_unsaved()
+  }
+  claim every method except [mark_saved] { @saving.is_read_only == old @saving.is_read_only }
   // Only a move or the clock changes a game, so pausing, browsing and saving can't heal its shell.
   claim every method except [start_egg, act, keep_time] { identical(@game, old @game) }
   // No move or other key touches the part of a tick that has been played.
@@ -47,14 +40,14 @@ pub type App {
 pub fn App.new(egg: Egg, take shelf: Shelf, is_read_only: Bool = false) -> App {
   claim result.game.egg == egg and result.shelf.hatchlings == (old shelf).hatchlings
 
-  App { game: Game.new(egg), shelf: Frozen.of(shelf), is_read_only }
+  App { game: Game.new(egg), shelf: Frozen.of(shelf), saving: Saving.new(is_read_only) }
 }
 
 pub fn App.start_egg(edit self, egg: Egg) {
   claim @game.egg == egg and @game.stage == :waiting and @game.time == 0s
 
   (@game, @ticker) = (Game.new(egg), Ticker.new())
-  (@shows_shelf, @quit_warning) = (false, :off)
+  @close_shelf()
 }
 
 pub fn App.act(edit self, action: Action, now: Moment) {
@@ -70,11 +63,11 @@ pub fn App.act(edit self, action: Action, now: Moment) {
 
   // A new chick goes on the shelf, and waits to be saved.
   claim if @game.stage is :hatched {
-    @has_unsaved and any newest in @shelf.hatchlings {
+    @saving.has_unsaved() and any newest in @shelf.hatchlings {
       newest.is_from(@game) and adds_only(old @shelf, @shelf, newest)
     }
   } else {
-    @has_unsaved == old @has_unsaved and @shelf.hatchlings == old @shelf.hatchlings
+    @saving == old @saving and @shelf.hatchlings == old @shelf.hatchlings
   }
 
   claim keeps_other_records(old @shelf, @shelf, @game.egg.kind)
@@ -83,33 +76,24 @@ pub fn App.act(edit self, action: Action, now: Moment) {
   if @game.stage is :hatched {
     hatchling = Hatchling.of(@game, now)
     @shelf.edit_value(shelf => shelf.add(hatchling))
-    @has_unsaved = true
+    @saving.mark_hatched()
     (@shows_shelf, @selected, @lift) = (true, @shelf.hatchlings.size - 1, 0)
   }
 }
 
-pub fn App.mark_saved(edit self) {
-  (@has_unsaved, @save_problem, @is_read_only, @quit_warning) = (false, none, false, :off)
-}
+// src/saving.stet says when these three are called.
+pub fn App.mark_saved(edit self) { @saving.mark_saved() }
 
 pub fn App.mark_save_failed(edit self, problem: FileProblem) {
-  proved require @has_unsaved
+  proved require @saving.has_unsaved()
 
-  @save_problem = problem
+  @saving.mark_failed(problem)
 }
 
-pub fn App.warn_of_quitting(edit self, now: MonotonicTime) {
-  proved require @has_unsaved
-
-  if not @shows_shelf { @open_shelf() }
-  @quit_warning = :due(now)
+pub fn App.set_quit_warning(edit self, warning: QuitWarning) {
+  if warning is not :off and not @shows_shelf { @open_shelf() }
+  @saving.set_quit_warning(warning)
 }
-
-pub fn App.show_warning(edit self) {
-  if @quit_warning is :due(_) { @quit_warning = :shown }
-}
-
-pub fn App.withdraw_warning(edit self) { @quit_warning = :off }
 
 // The score, and the part of a tick that's still to be added to it.
 spec fn App.time_played(self) -> Duration { @game.time + @ticker.into_tick }
@@ -142,9 +126,10 @@ pub fn App.open_shelf(edit self) {
   @select(@shelf.hatchlings.size - 1)
 }
 
-// There's no egg to go back to once the chick is out.
+// There's no egg to go back to once the chick is out. The warning can't outlast its screen.
 pub fn App.close_shelf(edit self) {
-  (@shows_shelf, @quit_warning) = (@game.stage is :hatched, :off)
+  @saving.set_quit_warning(:off)
+  @shows_shelf = @game.stage is :hatched
 }
 
 // Does nothing if there's no shell at that position.

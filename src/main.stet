@@ -1,7 +1,6 @@
 // out-of-the-egg [--kind KIND] [--seed N] [--shelf FILE]
 //
 // Runs the game on the terminal until the player quits, and saves each shell as its chick hatches.
-import bytes
 import cli
 import io
 import screen_io { ScreenIo }
@@ -13,6 +12,7 @@ import ./app { App }
 import ./egg { Egg, Kind }
 import ./refusal { Refusal }
 import ./shelf
+import ./saving
 import ./shelf_file
 import ./view
 
@@ -31,11 +31,11 @@ Options is cli.Cli {
 const time_to_stop = 5s
 
 // A chick waits to be saved until a save of the whole shelf has succeeded.
-claim never uses App.mark_saved except [save_new_shells]
-claim never uses shelf_file.save except [save_new_shells]
+claim never uses App.mark_saved except [saving.save]
+claim never uses shelf_file.save except [saving.save]
 
 // No other key or screen can quit without the warning.
-claim never uses ui.quit except [view.quit_or_warn]
+claim never uses ui.quit except [saving.quit_or_warn]
 
 // The game starts only once it has read a shelf's file at the path where it will save.
 claim before run_on_screen(path, _) { shelf_file.open(path) returned _ }
@@ -61,37 +61,6 @@ fn shelf_path(options: Options) -> Path {
   path
 }
 
-fn save_new_shells(path: Path, edit app: App) {
-  claim app.has_unsaved == (app.save_problem is not none)
-  claim before shelf_file.save(saved_at, shown) {
-    old app.has_unsaved and saved_at == path and shown == old app.shelf.hatchlings
-  }
-
-  // A chick counts as saved only once a save has made a file with every chick that the game shows.
-  claim before App.mark_saved(current) {
-    shelf_file.save returned _ and any shelf_file.merged_contents returned contents {
-      bytes.try_decode<shelf.Shelf>(contents) is some(saved)
-        and every hatchling in current.shelf.hatchlings { saved.hatchlings.has(hatchling) }
-    }
-  }
-
-  if not app.has_unsaved { return }
-  shelf_file.save(path, app.shelf.hatchlings) catch problem {
-    app.mark_save_failed(problem)
-    return
-  }
-
-  app.mark_saved()
-}
-
-// Play goes on after a failure. The save is tried again at the next hatching, and on quitting.
-fn autosave(path: Path, edit app: App) {
-  if app.has_unsaved and ui.after("save {app.shelf.hatchlings.size}", 1ms) {
-    // A q that came first has just tried.
-    if app.quit_warning is :off { save_new_shells(path, edit app) }
-  }
-}
-
 // Takes over the terminal, runs the view until it ends, and then puts the terminal back.
 fn run_on_screen(path: Path, edit app: App) -> ui.Ending {
   // A fresh App would forget the chicks that are waiting to be saved.
@@ -100,8 +69,8 @@ fn run_on_screen(path: Path, edit app: App) -> ui.Ending {
   options = ui.Options { uses_mouse: false }
   (ending, received) = terminal.full_screen(time_to_stop, screen => with ScreenIo = screen.io() {
     ui.run(edit app, options, (edit draft, edit provider) => with ui.View = edit provider {
-      view.show(edit draft, (edit current) => save_new_shells(path, edit current))
-      autosave(path, edit draft)
+      view.show(edit draft, (edit current) => saving.save(path, edit current))
+      saving.autosave(path, edit draft)
     })
   })
 
@@ -117,8 +86,8 @@ table exit_code_for(ending: ui.Ending) -> u8 {
 
 fn main() -> u8 {
   // However the game ends, there's one more try at saving.
-  claim after run_on_screen returned _ { save_new_shells called }
-  claim after run_on_screen failed _ { save_new_shells called }
+  claim after run_on_screen returned _ { saving.save called }
+  claim after run_on_screen failed _ { saving.save called }
 
   options = cli.read<Options>("out-of-the-egg") catch e { return cli.report(e) }
   path = shelf_path(options) catch e {
@@ -133,8 +102,8 @@ fn main() -> u8 {
     io.report(1, "out-of-the-egg: can't use the terminal: {e}")
   }
 
-  save_new_shells(path, edit app)
-  if app.save_problem is some(problem) {
+  saving.save(path, edit app)
+  if app.saving.problem() is some(problem) {
     whole_path = system.unquoted_line(path.display())
     return io.report(1, "out-of-the-egg: can't save the newest shells: {whole_path}: {problem}")
   }

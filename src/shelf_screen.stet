@@ -43,13 +43,13 @@ pub fn draw(edit frame: Frame, app: App) {
     frame.put(27, plank_row - 2, "No chick has hatched yet.", ink(muted))
   }
 
-  if app.save_problem is some(problem) {
+  if app.saving.problem() is some(problem) {
     frame.put(4, 1, "Not saved yet: {problem}".pad_end(frame.columns), ink(paint.alarm))
-  } else if app.is_read_only {
+  } else if app.saving.is_read_only {
     frame.put(4, 1, read_only_warning.pad_end(frame.columns), ink(paint.alarm))
   }
 
-  if app.quit_warning is :shown {
+  if app.saving.quit_warning() is :shown {
     line = "Press q again to quit without saving."
     frame.put(4, 2, line.pad_end(frame.columns), ink(paint.alarm, bold: true))
   }

@@ -136,12 +136,11 @@ test "each place on the plank has the picture of its own chick's shell" {
 test "every reason for a failed save fits on the screen, above the warning about quitting" {
   var app = App.new(hen(1), Shelf.new(), is_read_only: true)
   players.hatch_in(edit app)
-  app.warn_of_quitting(Clock.monotonic())
-  app.show_warning()
   problems = system.FsError.all.map(reason => FileProblem.io_error(reason))
   for problem in problems + [:damaged] {
     var frame = Frame.new((80, 24))
     app.mark_save_failed(problem)
+    app.set_quit_warning(:shown)
     draw(edit frame, app)
     expect frame.text().lines()[1..3].map(line => line.trim()).join("\n")
       == "Not saved yet: {problem}\nPress q again to quit without saving."

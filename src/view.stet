@@ -7,15 +7,13 @@ import ./egg_screen
 import ./game { Action }
 import ./paint
 import ./portrait
+import ./saving
 import ./shelf_screen
 
 const screen_columns = 80
 const screen_rows = 24
 
 const lift_step_time = 70ms
-
-// This is long enough to read the keys that are waiting, and too short to notice.
-const warning_delay = 30ms
 
 const action_keys: [(Key, Action)] = [
   (:left, :left),
@@ -36,16 +34,11 @@ const kind_keys: [(Key, Kind)] = [(:char('1'), :hen), (:char('2'), :duck), (:cha
 // This runs again after every key or timer, so change the state only inside a handler, such as
 // `if ui.is_pressed(…)` or `if ui.every(…)`.
 pub fn show(edit app: App, try_to_save: fn(edit App)) {
-  ui.intercept_keys(event => {
-    if event != :key(:char('q'), :plain) { app.withdraw_warning() }
-    false
-  })
-
   ui.with_size((columns, rows) => {
     fits = columns >= screen_columns and rows >= screen_rows
 
     // This comes before the clock is read, so that the time that a save takes to fail isn't played.
-    if ui.is_pressed(:char('q')) { quit_or_warn(edit app, fits, try_to_save) }
+    saving.handle_quitting(edit app, fits, try_to_save)
     keep_time(edit app, fits and not app.shows_shelf)
     if not fits {
       ui.text(
@@ -57,20 +50,6 @@ pub fn show(edit app: App, try_to_save: fn(edit App)) {
       show_egg(edit app)
     }
   })
-}
-
-// After the warning, or with no room for one, the last try at saving is left to main.
-fn quit_or_warn(edit app: App, fits: Bool, try_to_save: fn(edit App)) {
-  claim if ui.quit called {
-    not app.has_unsaved or not fits or old app.quit_warning == :shown
-  }
-
-  if not fits or app.quit_warning is :shown {
-    ui.quit()
-  } else if app.quit_warning is :off {
-    try_to_save(edit app)
-    if app.has_unsaved { app.warn_of_quitting(Clock.monotonic()) } else { ui.quit() }
-  }
 }
 
 // This needs no handler, since a second reading at the same time changes nothing. The timer only
@@ -87,7 +66,9 @@ fn show_egg(edit app: App) {
   // Whichever key is pressed, it neither gains nor loses time.
   claim app.game.time == old app.game.time and app.ticker == old app.ticker
 
-  centered((edit frame) => egg_screen.draw(edit frame, app.game, app.shelf, app.is_read_only))
+  centered(
+    (edit frame) => egg_screen.draw(edit frame, app.game, app.shelf, app.saving.is_read_only)
+  )
   for (key, action) in action_keys {
     if ui.is_pressed(key) { app.act(action, Clock.now()) }
   }
@@ -117,11 +98,6 @@ fn show_shelf(edit app: App) {
   }
 
   if app.lift < portrait.max_lift and ui.every("lift", lift_step_time) { app.raise_cap() }
-
-  // A timer alone won't do, since it would count from before the save, which may have been slow.
-  if app.quit_warning is :due(since) and ui.every("warn", 10ms) {
-    if Clock.monotonic() - since >= warning_delay { app.show_warning() }
-  }
 }
 
 // A random egg's number is short enough to pass on to a friend.

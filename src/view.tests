@@ -22,12 +22,16 @@ fn player_with(times: [Duration]) -> Player {
   )
 }
 
+fn fail_to_save(edit app: App) {
+  if app.saving.has_unsaved() { app.mark_save_failed(:io_error(:full)) }
+}
+
 // Types the keys, and returns the text on the screen.
 fn Player.press(edit self, keys: Str) -> Text {
   @session.send_keys(keys)
   @session
     .render((edit provider) => with ui.View = edit provider {
-      show(edit @app, (edit _current) => {})
+      show(edit @app, (edit current) => fail_to_save(edit current))
     })
     .text()
 }

@@ -1,10 +1,12 @@
-// The tests of whole runs are in runs/.
+// Saving and quitting are also tested in whole runs, in runs/.
+import io
+import system { FakeDisk, FakeLog }
 import ./grid
 import ./hatchling { Hatchling }
 import ./players { hen }
 import ./shelves { saved_chicks, shelf_of }
 
-with main
+with Fs, Disk, FileInfo, FileControl = FakeDisk.new(), Log = FakeLog.new()
 
 // These differ from the first in just one thing, so a shortcut in telling chicks apart loses one.
 fn similar_chicks() -> List<Hatchling> {
@@ -36,7 +38,7 @@ test "whatever shelf the file has become, a save adds just the chicks that it la
     in_file = shelf_of([picks / 64, picks / 8 % 8, picks % 8].filter_map(at => choices.get(at)))
     io.save("shelf", bytes.encode(in_file))
     var app = copy hatched, expected = copy in_file.hatchlings
-    save_new_shells("shelf", edit app)
+    save("shelf", edit app)
     for hatchling in hatched.shelf.hatchlings { expected.push_unique(hatchling) }
     expect saved_chicks() == expected
   }

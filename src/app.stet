@@ -37,7 +37,7 @@ pub type App {
   // No move or other key touches the part of a tick that has been played.
   claim every method except [start_egg, keep_time] { @ticker == old @ticker }
 
-pub fn App.new(egg: Egg, take shelf: Shelf, is_read_only: Bool = false) -> App {
+pub fn App.new(egg: Egg, take shelf: Shelf, is_read_only: Bool) -> App {
   claim result.game.egg == egg and result.shelf.hatchlings == (old shelf).hatchlings
 
   App { game: Game.new(egg), shelf: Frozen.of(shelf), saving: Saving.new(is_read_only) }

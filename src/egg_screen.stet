@@ -5,10 +5,10 @@ import ./egg { Egg, Kind }
 import ./game { Game, News, gives_way }
 import ./grid
 import ./laying
+import ./notices
 import ./paint { Rgb, cream, ink, muted }
 import ./portrait
 import ./shelf { Shelf }
-import ./shelf_screen { read_only_warning }
 import ./shell_map
 
 const map_top = 2
@@ -43,7 +43,7 @@ table breath_advice(kind: Kind) -> Str {
   :goose        => "Crack an @ pore, and peck it open."
 }
 
-pub fn draw(edit frame: Frame, game: Game, shelf: Shelf, is_read_only: Bool = false) {
+pub fn draw(edit frame: Frame, game: Game, shelf: Shelf, is_read_only: Bool) {
   frame.put(4, 0, "OUT OF THE EGG", ink(paint.yolk, bold: true))
   frame.put(gauges_left, 0, game.egg.title(), ink(cream))
   frame.put(64, 0, "Time {paint.stopwatch(game.time)}", ink(cream, bold: true))
@@ -53,9 +53,7 @@ pub fn draw(edit frame: Frame, game: Game, shelf: Shelf, is_read_only: Bool = fa
   draw_bests(edit frame, game.egg, shelf)
   draw_legend(edit frame, game.egg.kind)
 
-  if is_read_only and game.stage is :waiting {
-    frame.put(gauges_left, 19, read_only_warning, ink(paint.alarm))
-  }
+  if is_read_only and game.stage is :waiting { notices.draw_read_only(edit frame, gauges_left, 19) }
 
   (line, color) = advice(game)
   frame.put(min(gauges_left, frame.columns - 1 - line.size), 20, line, ink(color))

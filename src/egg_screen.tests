@@ -7,7 +7,7 @@ const eggs = [0, 1, 2, 3]
 
 fn screen(game: Game) -> Text {
   var frame = Frame.new((80, 24))
-  draw(edit frame, game, Shelf.new())
+  draw(edit frame, game, Shelf.new(), is_read_only: false)
   frame.text()
 }
 
@@ -129,7 +129,7 @@ test "the beak is green just while a peck is hardest, and the pulse's pointer ke
   var game = Game.new(hen(1))
   for phase in 0..24 {
     var frame = Frame.new((80, 24))
-    draw(edit frame, game, Shelf.new())
+    draw(edit frame, game, Shelf.new(), is_read_only: false)
     runs = frame.runs()
     beak = runs[map_top + 4].first_where(run => run.text == "><") else panic("there's no beak")
     expect (beak.style.background == ink(paint.leaf).color) == (game.chick.force(:peck) == 16)

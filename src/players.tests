@@ -5,6 +5,7 @@ import ./game { Action, Game }
 import ./grid { Row, Spot }
 import ./hatchling { Hatchling }
 import ./shell { Shell }
+import ./shelves { shelf_of }
 
 pub fn hen(seed: Int) -> Egg { Egg { kind: :hen, seed } }
 pub fn duck(seed: Int) -> Egg { Egg { kind: :duck, seed } }
@@ -160,6 +161,11 @@ pub fn moves(take game: Game, habits: Habits = Habits {}) -> List<Move> {
 
   if game.stage is not :hatched { panic("the player gave up") }
   made
+}
+
+// Returns an app whose shelf has these chicks, and can be written.
+pub fn app_in(egg: Egg, hatchlings: [Hatchling] = []) -> App {
+  App.new(egg, shelf_of(hatchlings), is_read_only: false)
 }
 
 // Plays the app's egg to the end, with no screen.

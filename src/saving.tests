@@ -28,7 +28,7 @@ test "whatever shelf the file has become, a save adds just the chicks that it la
   run_as_written()
   chicks = similar_chicks()
   earlier: List<Int> = each([], [4, 0, 2], [5, 3, 1, 0])
-  var hatched = App.new(hen(1), shelf_of(earlier.map(at => chicks[at])))
+  var hatched = players.app_in(hen(1), earlier.map(at => chicks[at]))
   players.hatch_in(edit hatched)
 
   // The file has up to three chicks, in every order. They may include the new one, since a save

@@ -4,6 +4,7 @@ import ./app { App }
 import ./egg { Kind }
 import ./hatchling { Hatchling }
 import ./medal { Medal }
+import ./notices
 import ./paint { cream, ink, muted }
 import ./portrait
 import ./ring
@@ -14,8 +15,6 @@ const slot_width = 15
 const slots_left = 3
 const plank_row = 12
 const map_top = 14
-
-pub const read_only_warning = "New chicks can't be saved: the shelf is read-only."
 
 const wood = paint.rgb(104, 66, 40)
 const snapped_style = ink(cream, paint.alarm)
@@ -43,16 +42,7 @@ pub fn draw(edit frame: Frame, app: App) {
     frame.put(27, plank_row - 2, "No chick has hatched yet.", ink(muted))
   }
 
-  if app.saving.problem() is some(problem) {
-    frame.put(4, 1, "Not saved yet: {problem}".pad_end(frame.columns), ink(paint.alarm))
-  } else if app.saving.is_read_only {
-    frame.put(4, 1, read_only_warning.pad_end(frame.columns), ink(paint.alarm))
-  }
-
-  if app.saving.quit_warning() is :shown {
-    line = "Press q again to quit without saving."
-    frame.put(4, 2, line.pad_end(frame.columns), ink(paint.alarm, bold: true))
-  }
+  notices.draw_all(edit frame, 4, 1, app.saving)
 
   keys += [("n", "new egg"), ("1", "hen"), ("2", "duck"), ("3", "goose")]
   if app.game.stage is not :hatched { keys.push(("s", "back")) }

@@ -6,10 +6,9 @@ import ./grid { Spot }
 import ./maps
 import ./players { Habits, goose, hen }
 import ./shelf { Shelf }
-import ./shelves { shelf_of }
 
 fn screen(hatchlings: [Hatchling], selected: Int) -> Text {
-  var app = App.new(hen(0), shelf_of(hatchlings)), frame = Frame.new((80, 24))
+  var app = players.app_in(hen(0), hatchlings), frame = Frame.new((80, 24))
   app.select(selected)
   draw(edit frame, app)
   frame.text()

@@ -66,9 +66,8 @@ fn show_egg(edit app: App) {
   // Whichever key is pressed, it neither gains nor loses time.
   claim app.game.time == old app.game.time and app.ticker == old app.ticker
 
-  centered(
-    (edit frame) => egg_screen.draw(edit frame, app.game, app.shelf, app.saving.is_read_only)
-  )
+  is_read_only = app.saving.is_read_only
+  centered((edit frame) => egg_screen.draw(edit frame, app.game, app.shelf, is_read_only))
   for (key, action) in action_keys {
     if ui.is_pressed(key) { app.act(action, Clock.now()) }
   }

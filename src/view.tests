@@ -3,15 +3,11 @@ import ./egg { Kind }
 import ./grid { Spot }
 import ./hatchling { Hatchling }
 import ./players { Habits, duck, hen }
-import ./shelves { shelf_of }
 
-type Player {
-  session: ui.Session = ui.Session.new((80, 24)),
-  app: App = App.new(hen(1), shelf_of([])),
-}
+type Player { session: ui.Session = ui.Session.new((80, 24)), app: App = players.app_in(hen(1)) }
 
 fn player_in(egg: Egg, hatchlings: [Hatchling] = []) -> Player {
-  Player { app: App.new(egg, shelf_of(hatchlings)) }
+  Player { app: players.app_in(egg, hatchlings) }
 }
 
 // Its shelf has hens with these times, from eggs 0, 1 and so on.

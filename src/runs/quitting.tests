@@ -3,10 +3,8 @@ import io
 import system
 import tasks
 import /test/old_shelf
-import ../app { App }
 import ../main { last_screen, look_at_shelf, run_app, run_beside, run_main, type_a_hatching }
 import ../players { hen }
-import ../shelf
 import ../shelves { saved_chicks, saved_times }
 import ./obstacles { Obstacle, put_obstacle }
 
@@ -195,7 +193,7 @@ test "whatever keys are pressed, an unsaved chick is lost only by a q just after
   set_time_limit(120s)
   run_as_written()
   cut_shelf_short()
-  var hatched = App.new(hen(1), shelf.Shelf.new())
+  var hatched = players.app_in(hen(1))
   players.hatch_in(edit hatched)
   hatched.start_egg(hen(2))
 

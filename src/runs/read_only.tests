@@ -11,7 +11,7 @@ import ../shelves { saved_times }
 
 with main
 
-const read_only_warning = "New chicks can't be saved: the shelf is read-only."
+const read_only_notice = "New chicks can't be saved: the shelf is read-only."
 
 // Has the game use the old shelf, in a folder of its own, with these permissions.
 fn use_kept_shelf(file_mode: Int, folder_mode: Int) {
@@ -30,25 +30,25 @@ test "a read-only shelf starts the game, and isn't written, even in a read-only 
   expect Fs.files["kept/shelf"] == old_shelf.contents and Fs.changes_tried == changes
 }
 
-test "a read-only shelf is warned of on the shelf, and in each egg until the first move" {
+test "the notice of a read-only shelf is on the shelf, and in each egg until the first move" {
   run_as_written()
   (file_mode, folder_mode) = each((0o444, 0o755), (0o644, 0o555))
   use_kept_shelf(file_mode, folder_mode)
-  (keys, has_warning) = each(("s", true), ("", true), ("sk", false), ("sksn", true), ("sks", true))
-  expect look_at_shelf(keys).contains(read_only_warning) == has_warning
+  (keys, has_notice) = each(("s", true), ("", true), ("sk", false), ("sksn", true), ("sks", true))
+  expect look_at_shelf(keys).contains(read_only_notice) == has_notice
 }
 
-test "the warning of a read-only shelf hides nothing in the egg" {
+test "the notice of a read-only shelf hides nothing in the egg" {
   run_as_written()
   use_kept_shelf(0o644, 0o755)
   plain = look_at_shelf("s")
   file_details.chmod("kept/shelf", 0o444)
-  warned = look_at_shelf("s")
-  expect warned.contains(read_only_warning)
-  expect warned.replace(read_only_warning, "").lines().map(line => line.trim_end()) == plain.lines()
+  noted = look_at_shelf("s")
+  expect noted.contains(read_only_notice)
+  expect noted.replace(read_only_notice, "").lines().map(line => line.trim_end()) == plain.lines()
 }
 
-test "the warning of a read-only shelf goes when a save succeeds" {
+test "the notice of a read-only shelf goes when a save succeeds" {
   set_time_limit(120s)
   run_as_written()
   use_kept_shelf(0o444, 0o755)
@@ -56,7 +56,7 @@ test "the warning of a read-only shelf goes when a save succeeds" {
   Stdin.after(1m, "r")
   Stdin.after(2m, "q")
   exit_code = run_beside(() => {
-    expect last_screen().contains(read_only_warning)
+    expect last_screen().contains(read_only_notice)
     file_details.chmod("kept/shelf", 0o644)
     _ = tasks.sleep(50s)
     expect last_screen().contains("chick 4 of 4") and not last_screen().contains("saved")
@@ -81,16 +81,16 @@ test "whatever its modes, a shelf is called read-only just if a save is denied, 
   file_details.chmod("locked", 0o555)
   Env.arguments = ["--shelf", path]
   (files, file, folder) = (copy Fs.files, io.stat("kept/shelf"), io.stat("kept"))
-  is_warned = look_at_shelf().contains(read_only_warning)
+  has_notice = look_at_shelf().contains(read_only_notice)
   expect Fs.files == files and io.stat("kept/shelf") == file
-  if is_warned { expect io.stat("kept") == folder }
+  if has_notice { expect io.stat("kept") == folder }
 
   var is_denied = false
   shelf_file.save(system.any_path(path), [players.hatchling(9s)]) catch :io_error(:denied) {
     is_denied = true
   }
 
-  expect is_warned == is_denied
+  expect has_notice == is_denied
 }
 
 test "the reason for a failed save isn't pushed off the screen by a long path" {
@@ -106,7 +106,7 @@ test "the reason for a failed save isn't pushed off the screen by a long path" {
     for wait in [time, 1m] {
       _ = tasks.sleep(wait)
       expect last_screen().contains("Not saved yet") and last_screen().contains("access is denied")
-      expect not last_screen().contains(read_only_warning)
+      expect not last_screen().contains(read_only_notice)
     }
   })
 

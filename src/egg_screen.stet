@@ -176,15 +176,11 @@ fn under_beak(game: Game) -> Text {
     "on a hole"
   } else if cell.is_cracked() {
     "on a crack"
-  } else if is_on_vein(game) {
+  } else if laying.is_vein(game.egg.kind, cell) {
     "on vein {cell.uncut}"
   } else {
     "on shell {cell.uncut}"
   }
-}
-
-fn is_on_vein(game: Game) -> Bool {
-  game.egg.kind is :duck and game.shell.at(game.beak).thickness == laying.vein_thickness
 }
 
 fn air_quality(air: Size) -> Str {
@@ -261,7 +257,8 @@ fn advice(game: Game) -> (Text, Rgb) {
   }
 
   if news is some(:pecked(peck)) { return (describe(peck), cream) }
-  if game.egg.kind is :duck and not is_on_vein(game) {
+  if laying.has_vein(game.egg.kind)
+      and not laying.is_vein(game.egg.kind, game.shell.at(game.beak)) {
     return ("Cracks run far only in the pale vein.", cream)
   }
 

@@ -3,13 +3,13 @@
 import random { Rng }
 import ./egg { Kind }
 import ./grid { Spot, all_spots, columns }
-import ./shell { Shell, Thickness, max_thickness }
+import ./shell { Cell, Shell, Thickness, max_thickness }
 
 // The cells are shared equally among these, from the thinnest patch to the thickest.
 const hen_thicknesses: [Thickness] = [2, 2, 3, 3, 4, 4, 5, 6, 7]
 const goose_thicknesses: [Thickness] = [4, 5, 5, 6, 6, 6, 7, 7, 7]
 
-pub const vein_thickness = 2
+const vein_thickness = 2
 
 // A vein falls and rises in turn, for an equal share of the way round each time.
 const vein_legs = 4
@@ -21,6 +21,21 @@ const pore_rows: [grid.Row] = [1, 2, 3, 5, 6, 7]
 
 const patch_count = 40
 const patch_radius = 4
+
+pub table thinnest(kind: Kind) -> Thickness {
+  :hen   => hen_thicknesses[0]
+  :duck  => vein_thickness
+  :goose => goose_thicknesses[0]
+}
+
+pub table has_vein(kind: Kind) -> Bool {
+  :duck          => true
+  :hen or :goose => false
+}
+
+pub fn is_vein(kind: Kind, cell: Cell) -> Bool {
+  has_vein(kind) and cell.thickness == vein_thickness
+}
 
 // A round swelling in the shell, or a dip if its height is negative.
 type Patch { center: Spot, height: F64 }

@@ -53,22 +53,21 @@ pub fn mark(edit frame: Frame, top: Int, shell: Shell, spot: Spot, text: Str, ma
 }
 
 pub fn append_legend(edit frame: Frame, kind: Kind) {
-  match kind {
-    :hen => append_scale(edit frame, 2)
-    :duck => {
-      append_entry(edit frame, whole(laying.vein_thickness), "pale vein")
-      append_entry(edit frame, whole(max_thickness), "thick")
-    }
-    :goose => append_scale(edit frame, 4)
+  if laying.has_vein(kind) {
+    append_entry(edit frame, whole(laying.thinnest(kind)), "pale vein")
+  } else {
+    append_scale(edit frame, laying.thinnest(kind))
   }
 
+  append_entry(edit frame, whole(max_thickness), "thick")
   append_entry(edit frame, ("──", style(Cell { thickness: 1, uncut: 0 })), "crack")
   hole = ("()", style(Cell { thickness: 1, uncut: 0, has_hole: true }))
-  if kind is :goose {
-    append_entry(edit frame, (pore_sign, pore_style), "pore")
-    append_entry(edit frame, hole, "opened")
-  } else {
-    append_entry(edit frame, hole, "air hole")
+  match kind {
+    :hen | :duck => append_entry(edit frame, hole, "air hole")
+    :goose => {
+      append_entry(edit frame, (pore_sign, pore_style), "pore")
+      append_entry(edit frame, hole, "opened")
+    }
   }
 }
 
@@ -76,14 +75,13 @@ fn whole(thickness: Thickness) -> (Str, Style) {
   (speckles[thickness - 1], style(Cell { thickness, uncut: thickness }))
 }
 
+// Shows each thickness up to the greatest, which is left for the entry that follows.
 fn append_scale(edit frame: Frame, thinnest: Thickness) {
   frame.append("thin ", ink(paint.muted))
   for thickness in thinnest..max_thickness {
     (text, text_style) = whole(thickness)
     frame.append(text, text_style)
   }
-
-  append_entry(edit frame, whole(max_thickness), "thick")
 }
 
 fn append_entry(edit frame: Frame, sample: (Str, Style), meaning: Str) {

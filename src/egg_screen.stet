@@ -1,8 +1,9 @@
 // The screen for a chick that's still inside: the map, its gauges and a line of advice.
 import extra/tui { Frame }
+import ./advice
 import ./chick { Chick, pulse_wave }
 import ./egg { Egg, Kind }
-import ./game { Game, News, gives_way }
+import ./game { Game }
 import ./grid
 import ./laying
 import ./notices
@@ -19,28 +20,12 @@ const bar_width = pulse_wave.size
 const bridge_style = ink(cream, paint.alarm, bold: true)
 
 const flash_time = 300ms
-const news_time = 1500ms
-const low_breath = 350
-const low_strength = 400
-
-const loose_cap_advice = "The cap is loose. Push on the green with Enter!"
 
 // The hold at which its bar is full, which is about that of a whole shell.
 table full_hold(kind: Kind) -> Int {
   :hen   => 96
   :duck  => 72
   :goose => 180
-}
-
-table opening_advice(kind: Kind) -> Str {
-  :hen   => "Cut a ring along the middle row."
-  :duck  => "Cut a ring along the pale vein."
-  :goose => "Cut a ring, and open each @ pore for air."
-}
-
-table breath_advice(kind: Kind) -> Str {
-  :hen or :duck => "Peck on a crack to open an air hole."
-  :goose        => "Crack an @ pore, and peck it open."
 }
 
 pub fn draw(edit frame: Frame, game: Game, shelf: Shelf, is_read_only: Bool) {
@@ -55,7 +40,7 @@ pub fn draw(edit frame: Frame, game: Game, shelf: Shelf, is_read_only: Bool) {
 
   if is_read_only and game.stage is :waiting { notices.draw_read_only(edit frame, gauges_left, 19) }
 
-  (line, color) = advice(game)
+  (line, color) = advice.choose(game)
   frame.put(min(gauges_left, frame.columns - 1 - line.size), 20, line, ink(color))
   paint.put_keys(edit frame, 4, 23, [
     ("←→", "turn"),
@@ -85,7 +70,7 @@ fn draw_map(edit frame: Frame, game: Game) {
     }
   }
 
-  if recent_news(game, flash_time) is some(:pecked(peck)) {
+  if game.recent_news(flash_time) is some(:pecked(peck)) {
     for spot in peck.cracked {
       glyph = shell_map.glyph(game.shell, spot)
       shell_map.mark(
@@ -142,11 +127,11 @@ fn draw_gauges(edit frame: Frame, game: Game) {
   draw_bar(edit frame, 14, "Strength", body.strength, chick.full, paint.yolk)
   frame.append("  {body.strength / 10}%", ink(muted))
 
-  breath_color = if body.breath < low_breath { paint.alarm } else { paint.sky }
+  breath_color = if body.breath < advice.low_breath { paint.alarm } else { paint.sky }
   draw_bar(edit frame, 16, "Breath", body.breath, chick.full, breath_color)
   frame.append("  {body.breath / 10}%, {air_quality(game.air())}", ink(muted))
 
-  hold_color = if is_ready_to_push(game) { paint.leaf } else { paint.orange }
+  hold_color = if advice.is_cap_loose(game) { paint.leaf } else { paint.orange }
   draw_bar(edit frame, 18, "Bridges", game.weakest.hold, full_hold(game.egg.kind), hold_color)
   frame.append("  hold {game.weakest.hold}, best push {body.peak_force(:push)}", ink(muted))
 }
@@ -191,90 +176,4 @@ fn air_quality(air: Size) -> Str {
   } else {
     "fresh air"
   }
-}
-
-fn is_ready_to_push(game: Game) -> Bool {
-  claim result == (game.chick.can(:push) and gives_way(game.shell, game.chick.peak_force(:push)))
-
-  game.chick.can(:push) and game.yields_to(game.chick.peak_force(:push))
-}
-
-// Nothing calls this. It's here to prove that, on the green, the screen says that the cap is loose
-// exactly when a push would take it off.
-pub fn advice_to_push_is_right(take game: Game) -> Bool {
-  require game.stage is :hatching and game.chick.pulse() == 100
-
-  claim result
-
-  says_loose = advice(game).0 == loose_cap_advice
-  game.act(:push)
-  says_loose == (game.stage is :hatched)
-}
-
-fn recent_news(game: Game, max_age: Duration) -> News? {
-  if game.time - game.news_time < max_age { game.news } else { none }
-}
-
-fn advice(game: Game) -> (Text, Rgb) {
-  if game.stage is :waiting {
-    return ("{opening_advice(game.egg.kind)} Peck when the beak turns green.", cream)
-  }
-
-  if game.chick.is_dozing() {
-    openings = if game.egg.kind is :goose { "Open pores" } else { "Air holes" }
-    return ("Zzz... out of breath. {openings} keep a chick awake.", paint.alarm)
-  }
-
-  if is_ready_to_push(game) { return (loose_cap_advice, paint.leaf) }
-
-  news = recent_news(game, news_time)
-  if news is some(:too_tired(effort)) and not game.chick.can(effort) {
-    return ("Too tired to {effort.name}. Strength returns on each beat.", paint.orange)
-  }
-
-  if news is some(:cap_held(force, hold)) {
-    return ("The cap holds: a push of {force} against bridges of {hold}.", paint.orange)
-  }
-
-  if news is some(:held_back) {
-    return ("Held back. Push when the beak is green.", paint.orange)
-  }
-
-  if game.chick.breath < low_breath and game.air() <= chick.breath_per_tick {
-    return ("Short of breath! {breath_advice(game.egg.kind)}", paint.alarm)
-  }
-
-  if game.yields_to(chick.Effort.push.max_force) {
-    return ("Nearly there. Rest for a big push, or cut a bridge.", paint.yolk)
-  }
-
-  if game.chick.strength < low_strength {
-    return ("A tired chick pecks feebly. Rest for a beat or two.", paint.orange)
-  }
-
-  if game.shell.has_closed_pore(game.beak) and game.shell.at(game.beak).is_cracked() {
-    return ("This pore is cracked. A firm peck will open it.", paint.sky)
-  }
-
-  if news is some(:pecked(peck)) { return (describe(peck), cream) }
-  if laying.has_vein(game.egg.kind)
-      and not laying.is_vein(game.egg.kind, game.shell.at(game.beak)) {
-    return ("Cracks run far only in the pale vein.", cream)
-  }
-
-  ("", cream)
-}
-
-fn describe(peck: game.Peck) -> Text {
-  timing = if peck.pulse == 100 {
-    "On the beat!"
-  } else if peck.pulse >= 75 {
-    "Close."
-  } else {
-    "Off the beat."
-  }
-
-  if peck.opened_hole { return "{timing} Fresh air rushes in." }
-  if peck.cracked.is_empty() { return "{timing} Nothing cracks." }
-  "{timing} The crack runs {peck.cracked.size.with_noun("cell", "cells")}."
 }

@@ -184,8 +184,8 @@ test "a goose that's short of breath is sent to a pore, and another chick to any
   var game = Game.new(Egg { kind, seed: 1 })
   game.act(:up)
   for start in ["Short of breath!", "Zzz"] {
-    while not advice(game).0.starts_with(start) { game.tick() }
-    expect advice(game).0.contains(if kind is :goose { "pore" } else { "hole" })
+    while not advice.choose(game).0.starts_with(start) { game.tick() }
+    expect advice.choose(game).0.contains(if kind is :goose { "pore" } else { "hole" })
   }
 }
 

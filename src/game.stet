@@ -65,6 +65,11 @@ pub fn Game.air(self) -> Size {
   @shell.holes().sum(hole => max(max_hole_air - @beak.distance(hole) / air_falloff, 0))
 }
 
+// The latest news, unless it's this old already.
+pub fn Game.recent_news(self, max_age: Duration) -> News? {
+  if @time - @news_time < max_age { @news } else { none }
+}
+
 pub fn Game.tick(edit self) {
   claim @time == if old @stage == :hatching { old @time + tick_time } else { old @time }
   claim @stage == old @stage and @shell == old @shell and @beak == old @beak

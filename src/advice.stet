@@ -85,7 +85,7 @@ fn on_cutting(game: Game) -> Advice? {
 }
 
 fn describe(peck: Peck) -> Text {
-  timing = if peck.pulse == 100 {
+  timing = if chick.is_green(peck.pulse) {
     "On the beat!"
   } else if peck.pulse >= 75 {
     "Close."

@@ -9,7 +9,11 @@ pub const pulse_wave: [Int] = [
   68, 76, 85, 93, 100, 100, 100, 100, 85, 60, 40, 25,
 ]
 
+// The pulse on its crest. The beak is green then, so the crest is also called the green.
+pub const green_pulse = 100
 const crest_start = 16
+
+pub fn is_green(pulse: Int) -> Bool { pulse == green_pulse }
 
 pub type Phase = Int where 0 <= it < pulse_wave.size
 
@@ -43,6 +47,8 @@ pub fn Chick.new() -> Chick { Chick {} }
 
 pub fn Chick.pulse(self) -> Int { pulse_wave[@phase] }
 
+pub fn Chick.is_on_green(self) -> Bool { is_green(@pulse()) }
+
 pub fn Chick.is_dozing(self) -> Bool { @ticks_until_awake > 0 }
 
 pub fn Chick.can(self, effort: Effort) -> Bool { not @is_dozing() and @strength >= effort.strength }
@@ -52,7 +58,7 @@ pub fn Chick.peak_force(self, effort: Effort) -> Size {
   claim result >= @force(effort)
   claim if @pulse() == 100 { result == @force(effort) }
 
-  @force_at(effort, 100)
+  @force_at(effort, green_pulse)
 }
 
 pub fn Chick.force(self, effort: Effort) -> Size {

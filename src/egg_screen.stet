@@ -88,7 +88,7 @@ fn draw_map(edit frame: Frame, game: Game) {
   color = pulse_color(game.chick.pulse())
   column = shell_map.screen_column(game.beak.column)
   frame.put(column, map_top + game.beak.row, "><", ink(paint.night, color, bold: true))
-  pointer = if game.chick.pulse() == 100 { "▼▼" } else { "▽▽" }
+  pointer = if game.chick.is_on_green() { "▼▼" } else { "▽▽" }
   frame.put(column, map_top - 1, pointer, ink(color))
 }
 
@@ -107,12 +107,12 @@ fn draw_legend(edit frame: Frame, kind: Kind) {
   shell_map.append_legend(edit frame, kind)
   frame.append("=3", bridge_style)
   frame.append(" bridge   ", ink(muted))
-  frame.append("><", ink(paint.night, pulse_color(100), bold: true))
+  frame.append("><", ink(paint.night, pulse_color(chick.green_pulse), bold: true))
   frame.append(" beak", ink(muted))
 }
 
 fn pulse_color(pulse: Int) -> Rgb {
-  if pulse == 100 {
+  if chick.is_green(pulse) {
     paint.leaf
   } else {
     paint.rgb(150, 90, 230).toward(paint.sky, pulse * pulse / 100)

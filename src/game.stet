@@ -205,12 +205,12 @@ fn Game.peck(edit self) {
   }))
 }
 
-// Off the crest, the chick holds back a push that would fail. One that would take the cap off has
-// to go ahead, by rule 2 of NOTES.md.
+// Off the green, the chick holds back a push that would fail. One that's strong enough goes ahead,
+// since NOTES.md says that such a push always takes the cap off.
 fn Game.push(edit self) {
   force = @chick.force(:push)
   would_open = @yields_to(force)
-  if @chick.can(:push) and @chick.pulse() < 100 and not would_open {
+  if @chick.can(:push) and not @chick.is_on_green() and not would_open {
     @report(:held_back)
     return
   }

@@ -106,50 +106,31 @@ pub spec fn Game.is_opened_by(self, action: Action) -> Bool {
   action == :push and @chick.can(:push) and gives_way(@shell, @chick.force(:push))
 }
 
+// The green, as the claims know it. It's kept apart from `Chick.is_on_green`, which they check.
+spec fn is_at_crest(body: Chick) -> Bool { body.pulse() == 100 }
+
 spec fn Game.holds_back(self, action: Action) -> Bool {
-  action == :push and @chick.can(:push) and @chick.pulse() != 100 and not @is_opened_by(action)
+  action == :push and @chick.can(:push) and not is_at_crest(@chick) and not @is_opened_by(action)
 }
 
 pub fn Game.act(edit self, action: Action) {
-  claim (@stage == :hatched) == (old @stage == :hatched or (old self).is_opened_by(action))
-  claim @time == old @time
+  // The clock: a move starts it, and takes no time.
+  claim @stage != :waiting and @time == old @time
 
-  // No move is made off the clock, and only a peck damages the shell.
-  claim @stage != :waiting
-  claim action == :peck or @shell == old @shell
-
-  // An effort costs its strength and breath. One that's beyond the chick, or is held back, does
-  // nothing and costs nothing.
+  // Costs: aiming is free, and an effort costs its strength and breath. One that's beyond the chick
+  // does nothing and costs nothing. A push that's held back has its own claim below.
+  claim if effort_of(action) is none { @chick == old @chick }
   claim if old @stage != :hatched and effort_of(action) is some(effort) {
-    if (old @chick).can(effort) and not (old self).holds_back(action) {
+    if not (old @chick).can(effort) {
+      @chick == old @chick and @shell == old @shell and @beak == old @beak
+    } else if not (old self).holds_back(action) {
       @chick.strength == old @chick.strength - effort.strength
         and @chick.breath == max(old @chick.breath - effort.breath, 0)
-    } else {
-      @chick == old @chick and @shell == old @shell and @beak == old @beak
     }
   }
 
-  // A push that's held back starts the clock and is reported. It leaves no other trace, so it can't
-  // be made later, or change how a crack runs.
-  claim if old @stage != :hatched and (old self).holds_back(action) {
-    identical(self, Game { ..old self, stage: :hatching, news: some(:held_back), news_time: @time })
-  }
-
-  // Missing the green never wastes the chick's strength or breath.
-  claim if action == :push and (old @chick).pulse() < 100 {
-    @stage == :hatched or @chick == old @chick
-  }
-
-  // On the green, a push that the chick is fit for is always made, with its whole force.
-  claim if action == :push and (old @chick).can(:push) and (old @chick).pulse() == 100 {
-    @stage == :hatched or @news == :cap_held((old @chick).peak_force(:push), @weakest.hold)
-  }
-
-  // Aiming neither tires the chick nor refreshes it.
-  claim if effort_of(action) is none { @chick == old @chick }
-
-  // The forces on the gauges are real. A peck cuts that deep, and on the crest the best push breaks
-  // any bridges that hold less.
+  // Pecking: nothing else damages the shell, and a peck cuts as deep as the gauge says.
+  claim action == :peck or @shell == old @shell
   claim if old @stage != :hatched and action == :peck {
     @shell.at(@beak).uncut == max((old @shell).at(@beak).uncut - (old @chick).force(:peck), 0)
   }
@@ -164,8 +145,26 @@ pub fn Game.act(edit self, action: Action) {
     @shell.at(spot).has_hole == ((old @shell).at(spot).has_hole or is_opened)
   }
 
-  claim if action == :push and (old @chick).pulse() == 100 {
-    @stage == :hatched or old @weakest.hold >= (old @chick).peak_force(:push)
+  // Pushing: the cap comes off just when the shell gives way to a push.
+  claim (@stage == :hatched) == (old @stage == :hatched or (old self).is_opened_by(action))
+
+  // On the green, the gauge's "best push" is real. The cap stays on only if the bridges hold at
+  // least that much, and a chick that was fit to push has then pushed with all of it.
+  claim if action == :push and is_at_crest(old @chick) and @stage != :hatched {
+    best_push = (old @chick).peak_force(:push)
+    old @weakest.hold >= best_push
+      and if (old @chick).can(:push) { @news == :cap_held(best_push, @weakest.hold) }
+  }
+
+  // Off the green, a push that's held back starts the clock and is reported. It leaves no other
+  // trace, so it can't be made later, or change how a crack runs.
+  claim if old @stage != :hatched and (old self).holds_back(action) {
+    identical(self, Game { ..old self, stage: :hatching, news: some(:held_back), news_time: @time })
+  }
+
+  // Whatever `holds_back` says, missing the green never wastes the chick's strength or breath.
+  claim if action == :push and not is_at_crest(old @chick) {
+    @stage == :hatched or @chick == old @chick
   }
 
   if @stage is :hatched { return }

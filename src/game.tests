@@ -181,7 +181,7 @@ test "a hen's egg takes the time, and breaks in the way, that it always has" {
     == checksum
 }
 
-// The times on eggs 100 to 139. README.md gives the averages.
+// The times on eggs 100 to 139, which README.md quotes from.
 fn trial(kind: Kind, habits: Habits) -> List<Duration> {
   List.filled_by(40, at => {
     var game = Game.new(Egg { kind, seed: 100 + at })

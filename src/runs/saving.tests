@@ -4,7 +4,7 @@ import tasks
 import /test/old_shelf
 import ../egg { Egg, Kind }
 import ../main { last_screen, look_at_shelf, run_beside, run_main, type_a_hatching }
-import ../players { Habits, goose, hen }
+import ../players { Habits, hen }
 import ../shelf_file
 import ../shelves { saved_chicks, saved_times }
 
